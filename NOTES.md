@@ -1,0 +1,21 @@
+# Notes
+
+## Open questions about the spec
+- **Does a line that just touches the ground clear it?** Taken as yes, so that level ground is
+  visible from an eye height of 0.
+- **Which directions does "each direction" mean?** Taken as evenly spaced compass bearings, 360
+  unless the caller asks for another number. Any single bearing can be asked for too.
+- **Which ridge is reported when several block a cell?** The one that looks highest from the eye,
+  since that one sets the extra height. It isn't always the first that the line meets.
+- **Can a cell with no height be hidden?** Taken as no. It could be of any height, so it's unknown
+  even behind a ridge.
+
+## Rules that must always hold
+1. A cell is called visible only if all the ground on the way to it is known, and none of it rises
+   above the sight line.
+2. Raising the eye never hides a cell that was visible.
+3. A sight line across missing data is unknown, unless known ground already blocks it.
+4. Raising a hidden target by its reported height clears the known ground, and one unit less doesn't.
+5. The ridge that's reported for a hidden cell really blocks it.
+6. No known ground in a direction stands above the horizon that's reported for it.
+7. The whole view says the same of a cell as asking about that cell alone.

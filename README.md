@@ -1,0 +1,3 @@
+# viewshed
+
+A Stet package that computes what a raised viewpoint sees of a height grid.
