@@ -1,0 +1,68 @@
+// The land: a rectangle of heights, some of which may be missing.
+
+// These limits let slopes be compared exactly in 128 bits.
+pub const max_side = 1_000_000
+pub const max_spacing = 1_000_000_000
+
+// Columns count east and rows count south, both from 0.
+pub data Cell { column: Int, row: Int }
+
+// The distances between the centers of neighboring cells, in the same unit as the heights.
+pub data Spacing { east_west: Int, north_south: Int }
+
+pub fn Spacing.square(side: Int) -> Spacing { Spacing { east_west: side, north_south: side } }
+
+fn Spacing.is_valid(self) -> Bool {
+  1 <= @east_west <= max_spacing and 1 <= @north_south <= max_spacing
+}
+
+pub type GridError = empty | too_large | uneven_rows | spacing_out_of_range
+
+pub GridError is Shown {
+  fn text(self) -> Text {
+    match self {
+      :empty => "a grid needs at least one row and one column"
+      :too_large => "a grid can have at most {max_side} rows and {max_side} columns"
+      :uneven_rows => "the grid's rows aren't all the same length"
+      :spacing_out_of_range => "the spacing of cells must be from 1 to {max_spacing}"
+    }
+  }
+}
+
+type Side = Int where 1 <= it <= max_side
+
+pub type Grid {
+  pub readonly columns: Side,
+  pub readonly rows: Side,
+  pub readonly spacing: Spacing,
+  heights: List<i32?>,
+} where heights.size == columns * rows and spacing.is_valid()
+
+// Makes a grid from heights that are listed row by row, from the northwest corner. A height of
+// none is missing data.
+pub fn Grid.new(columns: Int, take heights: List<i32?>, spacing: Spacing) -> Grid fails GridError {
+  claim if succeeds {
+    result.columns == columns and result.heights == old heights and result.spacing == spacing
+  }
+
+  if columns < 1 or heights.is_empty() { fail :empty }
+  if heights.size % columns != 0 { fail :uneven_rows }
+  rows = heights.size / columns
+  if columns > max_side or rows > max_side { fail :too_large }
+  if not spacing.is_valid() { fail :spacing_out_of_range }
+  Grid { columns, rows, spacing, heights }
+}
+
+// Makes a grid from its rows, with the northernmost first.
+pub fn Grid.from_rows(rows: [List<i32?>], spacing: Spacing) -> Grid fails GridError {
+  first = rows.first() else fail :empty
+  if rows.any(row => row.size != first.size) { fail :uneven_rows }
+  Grid.new(first.size, rows.flat_map(row => row), spacing)
+}
+
+pub fn Grid.has(self, cell: Cell) -> Bool { 0 <= cell.column < @columns and 0 <= cell.row < @rows }
+
+// Returns none if the height is missing or the cell is outside the grid.
+pub fn Grid.height(self, cell: Cell) -> i32? {
+  if @has(cell) { @heights[cell.row * @columns + cell.column] } else { none }
+}

@@ -1,0 +1,34 @@
+const unit = Spacing.square(1)
+
+test "heights are found by column and row" {
+  grid = Grid.from_rows([[1, 2, 3], [4, none, -6]], unit)
+  expect grid.columns == 3 and grid.rows == 2
+  expect grid.height(Cell { column: 2, row: 0 }) == 3
+  expect grid.height(Cell { column: 2, row: 1 }) == -6
+  expect grid.height(Cell { column: 1, row: 1 }) is none
+}
+
+test "a cell outside the grid has no height" {
+  grid = Grid.new(2, [1, 2, 3, 4], unit)
+  outside = each(-1, 2, Int.min_value(), Int.max_value())
+  expect grid.height(Cell { column: outside, row: 0 }) is none
+  expect grid.height(Cell { column: 0, row: outside }) is none
+}
+
+test "a grid has to be a rectangle with something in it" {
+  expect Grid.from_rows([], unit) fails :empty
+  expect Grid.from_rows([[]], unit) fails :empty
+  expect Grid.new(each(0, -1), [1], unit) fails :empty
+  expect Grid.new(2, [1, 2, 3], unit) fails :uneven_rows
+  expect Grid.from_rows([[1, 2], [3], [4, 5, 6]], unit) fails :uneven_rows
+}
+
+test "sizes beyond the limits are refused" {
+  expect Grid.new(each(1, max_side + 1), List.filled(max_side + 1, none), unit) fails :too_large
+}
+
+test "spacings beyond the limits are refused" {
+  bad = each(0, -1, max_spacing + 1)
+  expect Grid.new(1, [0], Spacing { east_west: bad, north_south: 1 }) fails :spacing_out_of_range
+  expect Grid.new(1, [0], Spacing { east_west: 1, north_south: bad }) fails :spacing_out_of_range
+}
