@@ -1,0 +1,81 @@
+// The land as one observer sees it, with every height measured from the eye.
+
+import ./grid { Cell, Grid, max_side }
+
+// These limits let slopes be compared exactly in 128 bits. They allow for Jupiter in millimeters.
+pub const max_eye_height = 100_000_000_000
+pub const max_radius = 100_000_000_000
+
+// The eye is `eye_height` above the ground at the center of `viewpoint`. Lengths are in the same
+// unit as the grid's heights. With no `planet_radius`, the world is flat.
+pub data Observer { viewpoint: Cell, eye_height: Int, planet_radius: Int? = none }
+
+pub type ViewError =
+  | viewpoint_outside_grid
+  | viewpoint_has_no_height
+  | eye_height_out_of_range
+  | radius_out_of_range
+  | grid_larger_than_planet
+
+pub ViewError is Shown {
+  fn text(self) -> Text {
+    match self {
+      :viewpoint_outside_grid => "the viewpoint is outside the grid"
+      :viewpoint_has_no_height => "the height of the ground at the viewpoint is missing"
+      :eye_height_out_of_range => "the eye height must be from 0 to {max_eye_height}"
+      :radius_out_of_range => "the planet's radius must be from 1 to {max_radius}"
+      :grid_larger_than_planet => "the grid would wrap around the planet, so check the units"
+    }
+  }
+}
+
+// A number of cells from the viewpoint.
+pub type Offset = Int where -max_side <= it <= max_side
+
+// A height above the eye, in fractions of a unit so small that the planet's curve needs no
+// rounding.
+pub type Level = i128 where -(1 << 81) <= it <= 1 << 81
+
+pub type Scene {
+  pub readonly grid: read Grid,
+  pub readonly observer: Observer,
+  eye_altitude: Int,
+  pub readonly levels_per_unit: Int,
+}
+
+pub fn Scene.new(grid: Grid, observer: Observer) -> Scene fails ViewError {
+  if not grid.has(observer.viewpoint) { fail :viewpoint_outside_grid }
+  ground = grid.height(observer.viewpoint) else fail :viewpoint_has_no_height
+  if not 0 <= observer.eye_height <= max_eye_height { fail :eye_height_out_of_range }
+  if observer.planet_radius is some(radius) {
+    if not 1 <= radius <= max_radius { fail :radius_out_of_range }
+    if not fits_on_planet(grid, radius) { fail :grid_larger_than_planet }
+  }
+
+  // The ground falls away by distance² / (2 × radius), which is then a whole number of levels.
+  // Any scale would do for a flat world.
+  levels_per_unit = 2 * (observer.planet_radius else max_radius)
+  Scene { grid, observer, eye_altitude: ground + observer.eye_height, levels_per_unit }
+}
+
+// Seven radii is a little more than the way around. On a larger grid, the ground could fall so far
+// that an extra height wouldn't fit in an Int.
+fn fits_on_planet(grid: Grid, radius: Int) -> Bool {
+  width = (grid.columns - 1) * grid.spacing.east_west
+  depth = (grid.rows - 1) * grid.spacing.north_south
+  max(width, depth) <= 7 * radius
+}
+
+pub fn Scene.cell_at(self, east: Int, south: Int) -> Cell {
+  Cell { column: @observer.viewpoint.column + east, row: @observer.viewpoint.row + south }
+}
+
+// Returns none if the height is missing or the cell is outside the grid.
+pub fn Scene.level(self, cell: Cell) -> Level? {
+  height = try @grid.height(cell)
+  flat = i128(height - @eye_altitude) * @levels_per_unit
+  if @observer.planet_radius is none { return flat }
+  east = (cell.column - @observer.viewpoint.column) * @grid.spacing.east_west
+  south = (cell.row - @observer.viewpoint.row) * @grid.spacing.north_south
+  flat - i128(east) * east - i128(south) * south
+}
