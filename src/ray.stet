@@ -1,0 +1,108 @@
+// The ground under a straight line from the viewpoint.
+//
+// The land is a mesh that joins the center of each cell to its four neighbors. A ray meets that
+// mesh wherever it crosses a column or a row.
+
+import ./grid { Cell, max_side }
+import ./scene { Offset, Scene }
+
+// Runs from the viewpoint to the cell at this offset.
+pub data Ray { east: Offset, south: Offset }
+
+pub type Axis = columns | rows
+
+// A number of columns or rows from the viewpoint.
+pub type Step = Int where 0 <= it <= max_side
+
+// The step at which the ray ends.
+pub fn Ray.span(self, axis: Axis) -> Step {
+  match axis {
+    :columns => @east.abs()
+    :rows => @south.abs()
+  }
+}
+
+// The cells on either side of a crossing, which is `weight / span` of the way from `before` to
+// `after`. A ray through a cell's center doesn't touch its neighbors, so then both are that cell.
+data Straddle { before: Cell, after: Cell, weight: Step }
+
+fn Ray.straddle(self, scene: Scene, axis: Axis, step: Step) -> Straddle {
+  require step < @span(axis)
+
+  span = @span(axis)
+  drift = step * match axis {
+    :columns => @south
+    :rows => @east
+  }
+
+  weight = drift.floor_mod(span)
+  low = drift.floor_div(span)
+  high = if weight == 0 { low } else { low + 1 }
+  Straddle { before: @cell(scene, axis, step, low), after: @cell(scene, axis, step, high), weight }
+}
+
+// A cell in the column or row that the ray crosses at `step`. `side` is its other offset.
+fn Ray.cell(self, scene: Scene, axis: Axis, step: Step, side: Offset) -> Cell {
+  match axis {
+    :columns => scene.cell_at(if @east < 0 { -step } else { step }, side)
+    :rows => scene.cell_at(side, if @south < 0 { -step } else { step })
+  }
+}
+
+// Known ground, `step / span` of the way along a ray. Its level is `rise / span`, so a line from
+// the eye that touches it ends the ray at the level `rise / step`. That ratio is its slope.
+pub data Crossing { axis: Axis, step: Step, rise: i128 }
+
+// Returns none if either of the cells that the ray passes between has no height.
+pub fn Ray.crossing(self, scene: Scene, axis: Axis, step: Step) -> Crossing? {
+  require step < @span(axis)
+
+  Straddle { before, after, weight } = @straddle(scene, axis, step)
+  before_level = try scene.level(before)
+  after_level = try scene.level(after)
+  Crossing { axis, step, rise: before_level * (@span(axis) - weight) + after_level * weight }
+}
+
+// Whether `a` looks higher from the eye than `b`, or looks as high and is farther away.
+pub fn Ray.outranks(self, a: Crossing, b: Crossing) -> Bool {
+  lead = a.rise * b.step - b.rise * a.step
+  lead > 0 or (lead == 0 and a.step * @span(b.axis) > b.step * @span(a.axis))
+}
+
+// The cell that stands for a crossing: the higher of the two beside it, or else the closer.
+pub fn Ray.ridge(self, scene: Scene, crossing: Crossing) -> Cell {
+  require crossing.step < @span(crossing.axis)
+
+  Straddle { before, after, weight } = @straddle(scene, crossing.axis, crossing.step)
+  before_height = scene.grid.height(before) else panic("a crossing is on known ground")
+  after_height = scene.grid.height(after) else panic("a crossing is on known ground")
+  if before_height == after_height {
+    if 2 * weight > @span(crossing.axis) { after } else { before }
+  } else {
+    if after_height > before_height { after } else { before }
+  }
+}
+
+// All that matters of the ground under a ray.
+pub data Profile { steepest: Crossing? = none, crosses_gap: Bool = false }
+
+// Takes one more of the ray's crossings into account, where none is a gap in the data.
+pub fn Profile.add(edit self, ray: Ray, found: Crossing?) {
+  crossing = found else {
+    @crosses_gap = true
+    return
+  }
+
+  if @steepest is some(steepest) and not ray.outranks(crossing, steepest) { return }
+  @steepest = crossing
+}
+
+// Looks at every crossing between the ray's two ends.
+pub fn Ray.profile(self, scene: Scene) -> Profile {
+  var profile = Profile {}
+  for axis in Axis.all {
+    for step in 1..@span(axis) { profile.add(self, @crossing(scene, axis, step)) }
+  }
+
+  profile
+}
