@@ -3,8 +3,25 @@
 pub module
 
 import ./src/grid as grids
+import ./src/scene as scenes { Scene }
+import ./src/sight as sights
 
 pub type Cell = grids.Cell
 pub type Grid = grids.Grid
 pub type GridError = grids.GridError
 pub type Spacing = grids.Spacing
+pub type Observer = scenes.Observer
+pub type ViewError = scenes.ViewError
+pub type Obstruction = sights.Obstruction
+pub type Sight = sights.Sight
+
+// Values for `Observer.planet_radius`. The air bends light and radio waves toward the ground, which
+// is usually allowed for by making the Earth 7/6 or 4/3 of its real size.
+pub const earth_radius_meters = 6_371_000
+pub const optical_earth_radius_meters = earth_radius_meters * 7 / 6
+pub const radio_earth_radius_meters = earth_radius_meters * 4 / 3
+
+// Follows one sight line. A target outside the grid is unknown.
+pub fn sight(grid: Grid, observer: Observer, target: Cell) -> Sight fails ViewError {
+  sights.look_at(Scene.new(grid, observer), target)
+}

@@ -1,0 +1,40 @@
+// Grids and observers for the other tests.
+
+import random
+import viewshed { Cell, Grid, Observer, Spacing }
+
+pub fn cell(column: Int, row: Int) -> Cell { Cell { column, row } }
+
+pub fn land(rows: [List<i32?>], spacing: Int = 1) -> Grid {
+  Grid.from_rows(rows, Spacing.square(spacing))
+}
+
+pub fn at_corner(eye_height: Int) -> Observer { Observer { viewpoint: cell(0, 0), eye_height } }
+
+pub fn cells_of(grid: Grid) -> List<Cell> {
+  List.filled_by(grid.columns * grid.rows, at => cell(at % grid.columns, at / grid.columns))
+}
+
+// A low relief makes many ties, and a small planet curves enough to matter on a small grid.
+pub fn random_world(seed: u32, max_side: Int) -> (Grid, Observer) {
+  var rng = random.new(seed)
+  columns = 1 + rng.below(max_side)
+  rows = 1 + rng.below(max_side)
+  relief = [1, 2, 5, 1000][rng.below(4)]
+  tilt = [0, 0, 1, -3][rng.below(4)]
+  gap_chance = [0.0, 0.0, 0.003, 0.05, 0.3][rng.below(5)]
+  viewpoint = cell(rng.below(columns), rng.below(rows))
+
+  var heights = List<i32?>()
+  for row in 0..rows {
+    for column in 0..columns {
+      is_missing = cell(column, row) != viewpoint and rng.chance(gap_chance)
+      heights.push(if is_missing { none } else { i32(tilt * column + rng.below(relief)) })
+    }
+  }
+
+  spacing = Spacing { east_west: 1 + rng.below(3), north_south: 1 + rng.below(3) }
+  eye_height = [0, 1, 4, 2 * relief][rng.below(4)]
+  planet_radius: Int? = if rng.chance(0.5) { max_side + rng.below(20 * max_side) } else { none }
+  (Grid.new(columns, heights, spacing), Observer { viewpoint, eye_height, planet_radius })
+}

@@ -1,0 +1,81 @@
+import viewshed { Cell, Grid, Observer, Obstruction, Sight, Spacing, sight }
+import ./lands { at_corner, cell, cells_of, land, random_world }
+
+fn hidden(ridge: Cell, extra_height: Int, crosses_gap: Bool = false) -> Sight {
+  :hidden(Obstruction { ridge, extra_height, crosses_gap })
+}
+
+test "level ground is visible even from an eye on the ground" {
+  grid = land([[7, 7, 7, 7], [7, 7, 7, 7], [7, 7, 7, 7]])
+  for target in cells_of(grid) { expect sight(grid, at_corner(0), target) == :visible }
+}
+
+test "a ridge hides the valley behind it, but not the peak beyond" {
+  grid = land([[0, 0, 5, 0, 0, 30]])
+  expect sight(grid, at_corner(2), cell(2, 0)) == :visible
+  expect sight(grid, at_corner(2), cell(3, 0)) == hidden(cell(2, 0), 7)  // 6.5 is rounded up.
+  expect sight(grid, at_corner(2), cell(4, 0)) == hidden(cell(2, 0), 8)
+  expect sight(grid, at_corner(2), cell(5, 0)) == :visible
+}
+
+test "of several ridges, the one that looks highest is reported" {
+  expect sight(land([[0, 1, 6, 7, 0]]), at_corner(0), cell(4, 0)) == hidden(cell(2, 0), 12)
+}
+
+test "a line between two cells meets the ground between their heights" {
+  expect sight(land([[0, 0, 0], [0, 10, 0]]), at_corner(0), cell(2, 1)) == hidden(cell(1, 1), 10)
+}
+
+test "a line across missing data is unknown" {
+  expect sight(land([[0, none, 0]]), at_corner(1000), cell(2, 0)) == :unknown
+  expect sight(land([[0, none, 0], [0, 99, 0]]), at_corner(0), cell(2, 1)) == :unknown
+}
+
+test "known ground blocks a line on either side of a gap" {
+  expect sight(land([[0, 2, none, 0]]), at_corner(0), cell(3, 0)) == hidden(cell(1, 0), 6, true)
+  expect sight(land([[0, none, 2, 0]]), at_corner(0), cell(3, 0)) == hidden(cell(2, 0), 3, true)
+}
+
+test "a target with no height is unknown, even behind a ridge" {
+  target = cell(each(2, 3, -1, Int.min_value(), Int.max_value()), 0)
+  expect sight(land([[0, 99, none]]), at_corner(0), target) == :unknown
+}
+
+// A navigator's tables give 3.57 km times the square root of the height in meters.
+test "from 100 meters up, the sea is visible for 35.7 km" {
+  sea = Grid.new(715, List.filled(715, 0), Spacing.square(100))
+  observer = Observer { ..at_corner(100), planet_radius: viewshed.earth_radius_meters }
+  expect sight(sea, observer, cell(357, 0)) == :visible
+  expect sight(sea, observer, cell(358, 0)) == hidden(cell(357, 0), 1)
+  expect sight(sea, observer, cell(713, 0)) == hidden(cell(357, 0), 100)
+  expect sight(sea, at_corner(100), cell(713, 0)) == :visible
+}
+
+test "raising the eye never hides a visible cell" (seed: u32, lift: u8) {
+  (grid, observer) = random_world(seed, 9)
+  higher = Observer { ..observer, eye_height: observer.eye_height + lift }
+  for target in cells_of(grid) {
+    if sight(grid, observer, target) == :visible { expect sight(grid, higher, target) == :visible }
+  }
+}
+
+fn raised(grid: Grid, target: Cell, lift: Int) -> Grid {
+  heights = cells_of(grid).map(at => {
+    grid.height(at).map(height => if at == target { i32(height + lift) } else { height })
+  })
+
+  Grid.new(grid.columns, heights, grid.spacing)
+}
+
+test "the extra height is enough, and one unit less isn't" (seed: u32) {
+  (grid, observer) = random_world(seed, 9)
+  for target in cells_of(grid) {
+    :hidden(Obstruction { ridge, extra_height, crosses_gap }) =
+      sight(grid, observer, target) else continue
+
+    enough = sight(raised(grid, target, extra_height), observer, target)
+    expect enough == if crosses_gap { Sight.unknown } else { Sight.visible }
+    too_low = sight(raised(grid, target, extra_height - 1), observer, target)
+    expect too_low == hidden(ridge, 1, crosses_gap)
+  }
+}
