@@ -1,0 +1,90 @@
+// Compares the package with a slow model that shares none of its arithmetic. The model walks each
+// sight line in equal small moves, and compares heights where the package compares slopes.
+
+import viewshed { Cell, Grid, Observer, Obstruction, Spacing, sight }
+import ./lands { at_corner, cell, cells_of, random_world }
+
+// A place `move / moves` of the way along a sight line, with the cells that hold it up. Their
+// weights add up to `moves`.
+data Point { move: Int, moves: Int, supports: List<(Cell, Int)> }
+
+fn points_between(grid: Grid, start: Cell, end: Cell) -> List<Point> {
+  moves = max(1, (end.column - start.column).abs()) * max(1, (end.row - start.row).abs())
+  cells = cells_of(grid)
+  var points = List<Point>()
+  for move in 1..moves {
+    x = start.column * (moves - move) + end.column * move
+    y = start.row * (moves - move) + end.row * move
+    if x % moves != 0 and y % moves != 0 { continue }
+    supports = cells
+      .map(near => (near, moves - (near.column * moves - x).abs() - (near.row * moves - y).abs()))
+      .filter(((_, weight)) => weight > 0)
+
+    points.push(Point { move, moves, supports })
+  }
+
+  points
+}
+
+// The height of something `lift` above a cell, less the planet's curve, times twice its radius.
+fn altitude(grid: Grid, observer: Observer, at: Cell, lift: Int) -> Int? {
+  height = lift + try grid.height(at)
+  radius = observer.planet_radius else return height
+  x = (at.column - observer.viewpoint.column) * grid.spacing.east_west
+  y = (at.row - observer.viewpoint.row) * grid.spacing.north_south
+  2 * radius * height - x * x - y * y
+}
+
+fn is_known(grid: Grid, point: Point) -> Bool {
+  point.supports.all(((near, _)) => grid.height(near) is not none)
+}
+
+fn blocks(grid: Grid, observer: Observer, target: Cell, lift: Int, point: Point) -> Bool? {
+  var ground = 0
+  for (near, weight) in point.supports { ground += weight * try altitude(grid, observer, near, 0) }
+  eye = try altitude(grid, observer, observer.viewpoint, observer.eye_height)
+  top = try altitude(grid, observer, target, lift)
+  ground > eye * (point.moves - point.move) + top * point.move
+}
+
+test "every sight line agrees with the model" (seed: u32) {
+  (grid, observer) = random_world(seed, 8)
+  for target in cells_of(grid) {
+    found = sight(grid, observer, target)
+    points = points_between(grid, observer.viewpoint, target)
+    has_gap = grid.height(target) is none or points.any(point => not is_known(grid, point))
+    blockers = points.filter(point => blocks(grid, observer, target, 0, point) == true)
+    if blockers.is_empty() {
+      expect found == if has_gap { :unknown } else { :visible }
+      continue
+    }
+
+    :hidden(Obstruction { ridge, extra_height, crosses_gap }) =
+      found else panic("the model says that {target} is hidden")
+
+    expect crosses_gap == has_gap
+    expect blockers.all(point => blocks(grid, observer, target, extra_height, point) == false)
+    expect blockers.any(point => {
+      blocks(grid, observer, target, extra_height - 1, point) == true
+        and point.supports.any(((near, _)) => near == ridge)
+    })
+  }
+}
+
+test "on a flat world, two places on the ground see each other or neither does" (seed: u32) {
+  (grid, Observer { viewpoint, .. }) = random_world(seed, 9)
+  for target in cells_of(grid) {
+    if grid.height(target) is none { continue }
+    there = sight(grid, Observer { viewpoint, eye_height: 0 }, target)
+    back = sight(grid, Observer { viewpoint: target, eye_height: 0 }, viewpoint)
+    expect (there == :visible) == (back == :visible) and (there == :unknown) == (back == :unknown)
+  }
+}
+
+test "the tallest cliff at the start of the longest line gives an exact answer" {
+  var heights: List<i32?> = List.filled(1_000_000, i32.min_value())
+  heights[1] = i32.max_value()
+  grid = Grid.new(heights.size, heights, Spacing.square(1_000_000_000))
+  expect sight(grid, at_corner(0), cell(999_999, 0)) is :hidden(obstruction)
+    and obstruction.extra_height == 999_999 * ((1 << 32) - 1)
+}
