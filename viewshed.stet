@@ -3,6 +3,7 @@
 pub module
 
 import ./src/grid as grids
+import ./src/horizon as horizons
 import ./src/scene as scenes { Scene }
 import ./src/sight as sights
 
@@ -14,6 +15,8 @@ pub type Observer = scenes.Observer
 pub type ViewError = scenes.ViewError
 pub type Obstruction = sights.Obstruction
 pub type Sight = sights.Sight
+pub type Crest = horizons.Crest
+pub type Horizon = horizons.Horizon
 
 // Values for `Observer.planet_radius`. The air bends light and radio waves toward the ground, which
 // is usually allowed for by making the Earth 7/6 or 4/3 of its real size.
@@ -24,4 +27,11 @@ pub const radio_earth_radius_meters = earth_radius_meters * 4 / 3
 // Follows one sight line. A target outside the grid is unknown.
 pub fn sight(grid: Grid, observer: Observer, target: Cell) -> Sight fails ViewError {
   sights.look_at(Scene.new(grid, observer), target)
+}
+
+// Finds the horizon on one bearing, which is measured clockwise from north.
+pub fn horizon(grid: Grid, observer: Observer, bearing_degrees: F64) -> Horizon fails ViewError {
+  scene = Scene.new(grid, observer)
+  if not bearing_degrees.is_finite() { fail :bearing_not_finite }
+  horizons.look_along(scene, horizons.ray_toward(bearing_degrees, grid.spacing))
 }

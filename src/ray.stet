@@ -97,11 +97,25 @@ pub fn Profile.add(edit self, ray: Ray, found: Crossing?) {
   @steepest = crossing
 }
 
-// Looks at every crossing between the ray's two ends.
+// The first step at which the ray has ended or left the grid.
+pub fn Ray.reach(self, scene: Scene, axis: Axis) -> Step {
+  Cell { column, row } = scene.observer.viewpoint
+  columns_left = if @east < 0 { column } else { scene.grid.columns - 1 - column }
+  rows_left = if @south < 0 { row } else { scene.grid.rows - 1 - row }
+  (ahead, beside, drift) = match axis {
+    :columns => (columns_left, rows_left, @span(:rows))
+    :rows => (rows_left, columns_left, @span(:columns))
+  }
+
+  last_step = if drift == 0 { ahead } else { min(ahead, beside * @span(axis) / drift) }
+  min(@span(axis), last_step + 1)
+}
+
+// Looks at every crossing between the ray's two ends that's over the grid.
 pub fn Ray.profile(self, scene: Scene) -> Profile {
   var profile = Profile {}
   for axis in Axis.all {
-    for step in 1..@span(axis) { profile.add(self, @crossing(scene, axis, step)) }
+    for step in 1..@reach(scene, axis) { profile.add(self, @crossing(scene, axis, step)) }
   }
 
   profile

@@ -16,6 +16,7 @@ pub type ViewError =
   | eye_height_out_of_range
   | radius_out_of_range
   | grid_larger_than_planet
+  | bearing_not_finite
 
 pub ViewError is Shown {
   fn text(self) -> Text {
@@ -25,6 +26,7 @@ pub ViewError is Shown {
       :eye_height_out_of_range => "the eye height must be from 0 to {max_eye_height}"
       :radius_out_of_range => "the planet's radius must be from 1 to {max_radius}"
       :grid_larger_than_planet => "the grid would wrap around the planet, so check the units"
+      :bearing_not_finite => "a bearing must be a finite number"
     }
   }
 }

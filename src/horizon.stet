@@ -1,0 +1,50 @@
+// Where the land meets the sky.
+
+import ./grid { Cell, Spacing, max_side }
+import ./ray { Crossing, Ray }
+import ./scene { Offset, Scene }
+
+// The ground that looks highest in one direction. Its distance is along the map, in the grid's
+// unit, and its elevation is negative if it's below the eye.
+pub data Crest { ridge: Cell, distance: F64, elevation_degrees: F64 }
+
+pub type Horizon =
+  // All the ground out to the grid's edge is known.
+  | known(Crest)
+  // Missing ground might stand higher than this.
+  | at_least(Crest)
+  // There's no known ground in this direction.
+  | unknown
+
+// Returns a ray that ends beyond any grid. Its direction is right to about a millionth of a cell
+// for each cell that it passes.
+pub fn ray_toward(bearing_degrees: F64, spacing: Spacing) -> Ray {
+  require bearing_degrees.is_finite()
+
+  angle = (bearing_degrees % 360.0).to_radians()
+  east = angle.sin() / F64(spacing.east_west)
+  south = -angle.cos() / F64(spacing.north_south)
+  longer = max(east.abs(), south.abs())
+  Ray { east: share_of_max_side(east / longer), south: share_of_max_side(south / longer) }
+}
+
+fn share_of_max_side(share: F64) -> Offset {
+  (share * F64(max_side)).round().to_int(-max_side, max_side) else panic("a share is at most 1")
+}
+
+pub fn look_along(scene: Scene, ray: Ray) -> Horizon {
+  profile = ray.profile(scene)
+  steepest = profile.steepest else return :unknown
+  crest = crest_at(scene, ray, steepest)
+  if profile.crosses_gap { :at_least(crest) } else { :known(crest) }
+}
+
+fn crest_at(scene: Scene, ray: Ray, crossing: Crossing) -> Crest {
+  spacing = scene.grid.spacing
+  length = F64(ray.east * spacing.east_west).hypot(F64(ray.south * spacing.north_south))
+  span = F64(ray.span(crossing.axis))
+  distance = length * F64(crossing.step) / span
+  above_eye = F64(crossing.rise) / span / F64(scene.levels_per_unit)
+  elevation_degrees = above_eye.atan2(distance).to_degrees()
+  Crest { ridge: ray.ridge(scene, crossing), distance, elevation_degrees }
+}
