@@ -6,6 +6,9 @@ import ./src/grid as grids
 import ./src/horizon as horizons
 import ./src/scene as scenes { Scene }
 import ./src/sight as sights
+import ./src/view as views
+
+pub type Side = grids.Side
 
 pub type Cell = grids.Cell
 pub type Grid = grids.Grid
@@ -17,12 +20,21 @@ pub type Obstruction = sights.Obstruction
 pub type Sight = sights.Sight
 pub type Crest = horizons.Crest
 pub type Horizon = horizons.Horizon
+pub type SkylinePoint = views.SkylinePoint
+pub type View = views.View
 
 // Values for `Observer.planet_radius`. The air bends light and radio waves toward the ground, which
 // is usually allowed for by making the Earth 7/6 or 4/3 of its real size.
 pub const earth_radius_meters = 6_371_000
 pub const optical_earth_radius_meters = earth_radius_meters * 7 / 6
 pub const radio_earth_radius_meters = earth_radius_meters * 4 / 3
+
+// Follows the sight line to every cell, and finds the horizon on `bearing_count` bearings.
+pub fn view(grid: Grid, observer: Observer, bearing_count: Int = 360) -> View fails ViewError {
+  scene = Scene.new(grid, observer)
+  count = Size.of(bearing_count) else fail :bearing_count_out_of_range
+  views.look_around(scene, count)
+}
 
 // Follows one sight line. A target outside the grid is unknown.
 pub fn sight(grid: Grid, observer: Observer, target: Cell) -> Sight fails ViewError {

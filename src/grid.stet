@@ -29,7 +29,7 @@ pub GridError is Shown {
   }
 }
 
-type Side = Int where 1 <= it <= max_side
+pub type Side = Int where 1 <= it <= max_side
 
 pub type Grid {
   pub readonly columns: Side,

@@ -17,6 +17,7 @@ pub type ViewError =
   | radius_out_of_range
   | grid_larger_than_planet
   | bearing_not_finite
+  | bearing_count_out_of_range
 
 pub ViewError is Shown {
   fn text(self) -> Text {
@@ -27,6 +28,7 @@ pub ViewError is Shown {
       :radius_out_of_range => "the planet's radius must be from 1 to {max_radius}"
       :grid_larger_than_planet => "the grid would wrap around the planet, so check the units"
       :bearing_not_finite => "a bearing must be a finite number"
+      :bearing_count_out_of_range => "the number of bearings is negative or too large for a list"
     }
   }
 }

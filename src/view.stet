@@ -1,0 +1,42 @@
+// All that an observer sees: every cell, and the skyline.
+
+import parallel
+import ./grid { Cell, Side }
+import ./horizon { Horizon, look_along, ray_toward }
+import ./scene { Scene }
+import ./sight { Sight, look_at }
+
+pub data SkylinePoint { bearing_degrees: F64, horizon: Horizon }
+
+pub type View {
+  pub readonly columns: Side,
+  pub readonly rows: Side,
+  // These are row by row, like the grid's heights.
+  pub readonly sights: List<Sight>,
+  // The bearings are evenly spaced, clockwise from north.
+  pub readonly skyline: List<SkylinePoint>,
+} where sights.size == columns * rows
+
+// A cell outside the grid is unknown.
+pub fn View.at(self, cell: Cell) -> Sight {
+  if not (0 <= cell.column < @columns and 0 <= cell.row < @rows) { return :unknown }
+  @sights[cell.row * @columns + cell.column]
+}
+
+pub fn look_around(scene: Scene, bearing_count: Size) -> View {
+  columns = scene.grid.columns
+  rows = scene.grid.rows
+  sights = parallel.filled_by(columns * rows, at => {
+    look_at(scene, Cell { column: at % columns, row: at / columns })
+  })
+
+  View { columns, rows, sights, skyline: trace_skyline(scene, bearing_count) }
+}
+
+fn trace_skyline(scene: Scene, bearing_count: Size) -> List<SkylinePoint> {
+  parallel.filled_by(bearing_count, at => {
+    bearing_degrees = 360.0 * F64(at) / F64(bearing_count)
+    horizon = look_along(scene, ray_toward(bearing_degrees, scene.grid.spacing))
+    SkylinePoint { bearing_degrees, horizon }
+  })
+}

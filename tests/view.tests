@@ -1,0 +1,34 @@
+import viewshed { Observer, horizon, sight, view }
+import ./lands { at_corner, cell, cells_of, land, random_world }
+
+test "a view agrees with each sight line" (seed: u32) {
+  (grid, observer) = random_world(seed, 24)
+  seen = view(grid, observer, bearing_count: 0)
+  expect seen.sights == cells_of(grid).map(target => sight(grid, observer, target))
+  expect seen.sights == cells_of(grid).map(target => seen.at(target))
+}
+
+test "a cell outside the view is unknown" {
+  seen = view(land([[0, 0], [0, 0]]), at_corner(1))
+  outside = each(-1, 2, Int.max_value())
+  expect seen.at(cell(outside, 0)) == :unknown and seen.at(cell(0, outside)) == :unknown
+}
+
+test "the skyline has the horizon on evenly spaced bearings" (seed: u32) {
+  (grid, observer) = random_world(seed, 9)
+  skyline = view(grid, observer, bearing_count: 5).skyline
+  expect skyline.map(point => point.bearing_degrees) == [0.0, 72.0, 144.0, 216.0, 288.0]
+  for point in skyline {
+    expect point.horizon == horizon(grid, observer, point.bearing_degrees)
+  }
+}
+
+test "a lone cell sees itself, and no horizon on any of 360 bearings" {
+  seen = view(land([[3]]), at_corner(0))
+  expect seen.sights == [:visible]
+  expect seen.skyline.size == 360 and seen.skyline.all(point => point.horizon is :unknown)
+}
+
+test "a negative number of bearings is refused" {
+  expect view(land([[3]]), at_corner(0), bearing_count: -1) fails :bearing_count_out_of_range
+}
