@@ -3,22 +3,30 @@
 // The land is a mesh that joins the center of each cell to its four neighbors. A ray meets that
 // mesh wherever it crosses a column or a row.
 
-import ./grid { Cell, max_side }
+import ./frame { Axis, Frame, Room, Step }
+import ./grid { Cell }
 import ./scene { Offset, Scene }
 
 // Runs from the viewpoint to the cell at this offset.
 pub data Ray { east: Offset, south: Offset }
 
-pub type Axis = columns | rows
-
-// A number of columns or rows from the viewpoint.
-pub type Step = Int where 0 <= it <= max_side
+pub fn Ray.frame(self, axis: Axis) -> Frame {
+  Frame { axis, is_west: @east < 0, is_north: @south < 0 }
+}
 
 // The step at which the ray ends.
 pub fn Ray.span(self, axis: Axis) -> Step {
   match axis {
     :columns => @east.abs()
     :rows => @south.abs()
+  }
+}
+
+// How far to the side the ray ends.
+pub fn Ray.drift(self, axis: Axis) -> Step {
+  match axis {
+    :columns => @south.abs()
+    :rows => @east.abs()
   }
 }
 
@@ -29,24 +37,11 @@ data Straddle { before: Cell, after: Cell, weight: Step }
 fn Ray.straddle(self, scene: Scene, axis: Axis, step: Step) -> Straddle {
   require step < @span(axis)
 
-  span = @span(axis)
-  drift = step * match axis {
-    :columns => @south
-    :rows => @east
-  }
-
-  weight = drift.floor_mod(span)
-  low = drift.floor_div(span)
-  high = if weight == 0 { low } else { low + 1 }
-  Straddle { before: @cell(scene, axis, step, low), after: @cell(scene, axis, step, high), weight }
-}
-
-// A cell in the column or row that the ray crosses at `step`. `side` is its other offset.
-fn Ray.cell(self, scene: Scene, axis: Axis, step: Step, side: Offset) -> Cell {
-  match axis {
-    :columns => scene.cell_at(if @east < 0 { -step } else { step }, side)
-    :rows => scene.cell_at(side, if @south < 0 { -step } else { step })
-  }
+  side = step * @drift(axis) / @span(axis)
+  weight = step * @drift(axis) % @span(axis)
+  before = @frame(axis).cell(scene, step, side)
+  after = if weight == 0 { before } else { @frame(axis).cell(scene, step, side + 1) }
+  Straddle { before, after, weight }
 }
 
 // Known ground, `step / span` of the way along a ray. Its level is `rise / span`, so a line from
@@ -99,14 +94,8 @@ pub fn Profile.add(edit self, ray: Ray, found: Crossing?) {
 
 // The first step at which the ray has ended or left the grid.
 pub fn Ray.reach(self, scene: Scene, axis: Axis) -> Step {
-  Cell { column, row } = scene.observer.viewpoint
-  columns_left = if @east < 0 { column } else { scene.grid.columns - 1 - column }
-  rows_left = if @south < 0 { row } else { scene.grid.rows - 1 - row }
-  (ahead, beside, drift) = match axis {
-    :columns => (columns_left, rows_left, @span(:rows))
-    :rows => (rows_left, columns_left, @span(:columns))
-  }
-
+  Room { ahead, beside } = @frame(axis).room(scene)
+  drift = @drift(axis)
   last_step = if drift == 0 { ahead } else { min(ahead, beside * @span(axis) / drift) }
   min(@span(axis), last_step + 1)
 }

@@ -1,0 +1,35 @@
+// Turns and mirrors the grid, so that a ray in any direction can be treated alike: it goes some
+// steps ahead of the viewpoint, and drifts to one side.
+
+import ./grid { Cell, max_side }
+import ./scene { Scene }
+
+// The lines that steps are counted in.
+pub type Axis = columns | rows
+
+// A number of columns or rows from the viewpoint.
+pub type Step = Int where 0 <= it <= max_side
+
+pub data Frame { axis: Axis, is_west: Bool, is_north: Bool }
+
+pub fn Frame.cell(self, scene: Scene, step: Step, side: Step) -> Cell {
+  (columns, rows) = match @axis {
+    :columns => (step, side)
+    :rows => (side, step)
+  }
+
+  scene.cell_at(if @is_west { -columns } else { columns }, if @is_north { -rows } else { rows })
+}
+
+// How many cells there are between the viewpoint and the grid's edges.
+pub data Room { ahead: Step, beside: Step }
+
+pub fn Frame.room(self, scene: Scene) -> Room {
+  Cell { column, row } = scene.observer.viewpoint
+  columns = if @is_west { column } else { scene.grid.columns - 1 - column }
+  rows = if @is_north { row } else { scene.grid.rows - 1 - row }
+  match @axis {
+    :columns => Room { ahead: columns, beside: rows }
+    :rows => Room { ahead: rows, beside: columns }
+  }
+}
