@@ -38,7 +38,9 @@ pub type Offset = Int where -max_side <= it <= max_side
 
 // A height above the eye, in fractions of a unit so small that the planet's curve needs no
 // rounding.
-pub type Level = i128 where -(1 << 81) <= it <= 1 << 81
+pub type Level = i128 where lowest_level <= it <= -lowest_level
+
+pub const lowest_level: i128 = -(1 << 81)
 
 pub type Scene {
   pub readonly grid: read Grid,

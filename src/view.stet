@@ -4,7 +4,8 @@ import parallel
 import ./grid { Cell, Side }
 import ./horizon { Horizon, look_along, ray_toward }
 import ./scene { Scene }
-import ./sight { Sight, look_at }
+import ./sight { Sight, judge, ray_to }
+import ./wedges { Wedges }
 
 pub data SkylinePoint { bearing_degrees: F64, horizon: Horizon }
 
@@ -26,8 +27,10 @@ pub fn View.at(self, cell: Cell) -> Sight {
 pub fn look_around(scene: Scene, bearing_count: Size) -> View {
   columns = scene.grid.columns
   rows = scene.grid.rows
+  wedges = Wedges.new(scene)
   sights = parallel.filled_by(columns * rows, at => {
-    look_at(scene, Cell { column: at % columns, row: at / columns })
+    ray = ray_to(scene, Cell { column: at % columns, row: at / columns })
+    judge(scene, ray, wedges.profile(scene, ray))
   })
 
   View { columns, rows, sights, skyline: trace_skyline(scene, bearing_count) }

@@ -8,6 +8,11 @@ test "a view agrees with each sight line" (seed: u32) {
   expect seen.sights == cells_of(grid).map(target => seen.at(target))
 }
 
+test "a view with many wedges and long runs agrees with each sight line" {
+  (grid, observer) = random_world(u32(each(0..24)), 120)
+  expect view(grid, observer).sights == cells_of(grid).map(target => sight(grid, observer, target))
+}
+
 test "a cell outside the view is unknown" {
   seen = view(land([[0, 0], [0, 0]]), at_corner(1))
   outside = each(-1, 2, Int.max_value())
