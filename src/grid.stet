@@ -64,5 +64,11 @@ pub fn Grid.has(self, cell: Cell) -> Bool { 0 <= cell.column < @columns and 0 <=
 
 // Returns none if the height is missing or the cell is outside the grid.
 pub fn Grid.height(self, cell: Cell) -> i32? {
+  claim result == @height_at(cell.column, cell.row)
+
   if @has(cell) { @heights[cell.row * @columns + cell.column] } else { none }
+}
+
+pub spec fn Grid.height_at(self, column: Int, row: Int) -> i32? {
+  if 0 <= column < @columns and 0 <= row < @rows { @heights[row * @columns + column] } else { none }
 }

@@ -3,7 +3,10 @@
 // The land is a mesh that joins the center of each cell to its four neighbors. A ray meets that
 // mesh wherever it crosses a column or a row.
 
+part proofs/ray
+
 import ./frame { Axis, Frame, Room, Step }
+import ./geometry { ground, is_over_grid, level_beside, meets_gap, steps }
 import ./grid { Cell }
 import ./scene { Offset, Scene }
 
@@ -46,11 +49,16 @@ fn Ray.straddle(self, scene: Scene, axis: Axis, step: Step) -> Straddle {
 
 // Known ground, `step / span` of the way along a ray. Its level is `rise / span`, so a line from
 // the eye that touches it ends the ray at the level `rise / step`. That ratio is its slope.
-pub data Crossing { axis: Axis, step: Step, rise: i128 }
+pub data Crossing { axis: Axis, step: Step, rise: Rise }
+
+pub type Rise = i128 where -(1 << 101) <= it <= 1 << 101
 
 // Returns none if either of the cells that the ray passes between has no height.
 pub fn Ray.crossing(self, scene: Scene, axis: Axis, step: Step) -> Crossing? {
   require step < @span(axis)
+
+  claim result?.rise == ground(scene, self, axis, step)
+  claim if result is some(crossing) { crossing.axis == axis and crossing.step == step }
 
   Straddle { before, after, weight } = @straddle(scene, axis, step)
   before_level = try scene.level(before)
@@ -61,7 +69,11 @@ pub fn Ray.crossing(self, scene: Scene, axis: Axis, step: Step) -> Crossing? {
 // Whether `a` looks higher from the eye than `b`, or looks as high and is farther away.
 pub fn Ray.outranks(self, a: Crossing, b: Crossing) -> Bool {
   lead = a.rise * b.step - b.rise * a.step
-  lead > 0 or (lead == 0 and a.step * @span(b.axis) > b.step * @span(a.axis))
+  lead > 0 or (lead == 0 and @is_beyond(a.axis, a.step, b))
+}
+
+pub fn Ray.is_beyond(self, axis: Axis, step: Step, crossing: Crossing) -> Bool {
+  step * @span(crossing.axis) > crossing.step * @span(axis)
 }
 
 // The cell that stands for a crossing: the higher of the two beside it, or else the closer.
@@ -81,9 +93,47 @@ pub fn Ray.ridge(self, scene: Scene, crossing: Crossing) -> Cell {
 // All that matters of the ground under a ray.
 pub data Profile { steepest: Crossing? = none, crosses_gap: Bool = false }
 
-// Takes one more of the ray's crossings into account, where none is a gap in the data.
-pub fn Profile.add(edit self, ray: Ray, found: Crossing?) {
-  crossing = found else {
+// Whether all that the profile reports is really under the ray.
+pub spec fn Profile.is_sound(self, scene: Scene, ray: Ray) -> Bool {
+  (not @crosses_gap or meets_gap(scene, ray))
+    and if @steepest is some(Crossing { axis, step, rise }) {
+      1 <= step < steps(ray, axis) and ground(scene, ray, axis, step) == rise
+    } else {
+      true
+    }
+}
+
+// Whether the ground at a step is no steeper than the profile says, or is a gap that it reports.
+pub spec fn Profile.covers(self, scene: Scene, ray: Ray, axis: Axis, step: Int) -> Bool {
+  if ground(scene, ray, axis, step) is some(rise) {
+    @steepest is some(steepest) and rise * steepest.step <= steepest.rise * step
+  } else {
+    @crosses_gap or not is_over_grid(scene, ray, axis, step)
+  }
+}
+
+pub spec fn Profile.describes(self, scene: Scene, ray: Ray) -> Bool {
+  @is_sound(scene, ray) and every axis: Axis {
+    every step in 1..steps(ray, axis) { @covers(scene, ray, axis, step) }
+  }
+}
+
+pub spec fn Profile.improves_on(self, earlier: Profile, scene: Scene, ray: Ray) -> Bool {
+  @is_sound(scene, ray) and every axis: Axis {
+    every step in 1..steps(ray, axis) {
+      if earlier.covers(scene, ray, axis, step) { @covers(scene, ray, axis, step) }
+    }
+  }
+}
+
+// Takes the ground at one more step into account.
+pub fn Profile.add(edit self, scene: Scene, ray: Ray, axis: Axis, step: Step) {
+  proved require 1 <= step < steps(ray, axis), is_over_grid(scene, ray, axis, step)
+  proved require @is_sound(scene, ray)
+
+  claim @improves_on(old self, scene, ray) and @covers(scene, ray, axis, step)
+
+  crossing = ray.crossing(scene, axis, step) else {
     @crosses_gap = true
     return
   }
@@ -102,10 +152,27 @@ pub fn Ray.reach(self, scene: Scene, axis: Axis) -> Step {
 
 // Looks at every crossing between the ray's two ends that's over the grid.
 pub fn Ray.profile(self, scene: Scene) -> Profile {
+  claim result.describes(scene, self)
+
   var profile = Profile {}
-  for axis in Axis.all {
-    for step in 1..@reach(scene, axis) { profile.add(self, @crossing(scene, axis, step)) }
+  profile.scan(scene, self, :columns)
+  profile.scan(scene, self, :rows)
+  profile
+}
+
+fn Profile.scan(edit self, scene: Scene, ray: Ray, axis: Axis) {
+  proved require @is_sound(scene, ray)
+
+  claim @improves_on(old self, scene, ray)
+  claim every step in 1..steps(ray, axis) { @covers(scene, ray, axis, step) } by {
+    reach_is_the_edge(scene, ray, axis, step)
   }
 
-  profile
+  for step in 1..ray.reach(scene, axis) {
+    invariant @improves_on(old self, scene, ray)
+    invariant every done in 1..step { @covers(scene, ray, axis, done) }
+
+    proof reach_is_the_edge(scene, ray, axis, step)
+    @add(scene, ray, axis, step)
+  }
 }

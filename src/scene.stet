@@ -1,5 +1,6 @@
 // The land as one observer sees it, with every height measured from the eye.
 
+import ./geometry { level_at }
 import ./grid { Cell, Grid, max_side }
 
 // These limits let slopes be compared exactly in 128 bits. They allow for Jupiter in millimeters.
@@ -48,8 +49,27 @@ pub type Scene {
   eye_altitude: Int,
   pub readonly levels_per_unit: Int,
 }
+  claim can_observe(@grid, @observer)
+  claim @grid.height(@observer.viewpoint) is some(ground)
+    and @eye_altitude == ground + @observer.eye_height
+  claim @levels_per_unit == 2 * (@observer.planet_radius else max_radius)
+
+pub spec fn can_observe(grid: Grid, observer: Observer) -> Bool {
+  grid.height(observer.viewpoint) is not none
+    and 0 <= observer.eye_height <= max_eye_height
+    and if observer.planet_radius is some(radius) {
+      1 <= radius <= max_radius
+        and (grid.columns - 1) * grid.spacing.east_west <= 7 * radius
+        and (grid.rows - 1) * grid.spacing.north_south <= 7 * radius
+    } else {
+      true
+    }
+}
 
 pub fn Scene.new(grid: Grid, observer: Observer) -> Scene fails ViewError {
+  claim succeeds == can_observe(grid, observer)
+  claim if succeeds { identical(result.grid, grid) and result.observer == observer }
+
   if not grid.has(observer.viewpoint) { fail :viewpoint_outside_grid }
   ground = grid.height(observer.viewpoint) else fail :viewpoint_has_no_height
   if not 0 <= observer.eye_height <= max_eye_height { fail :eye_height_out_of_range }
@@ -78,6 +98,9 @@ pub fn Scene.cell_at(self, east: Int, south: Int) -> Cell {
 
 // Returns none if the height is missing or the cell is outside the grid.
 pub fn Scene.level(self, cell: Cell) -> Level? {
+  spec viewpoint = @observer.viewpoint
+  claim result == level_at(self, cell.column - viewpoint.column, cell.row - viewpoint.row)
+
   height = try @grid.height(cell)
   flat = i128(height - @eye_altitude) * @levels_per_unit
   if @observer.planet_radius is none { return flat }

@@ -30,7 +30,7 @@ pub fn look_around(scene: Scene, bearing_count: Size) -> View {
   wedges = Wedges.new(scene)
   sights = parallel.filled_by(columns * rows, at => {
     ray = ray_to(scene, Cell { column: at % columns, row: at / columns })
-    judge(scene, ray, wedges.profile(scene, ray))
+    judge(scene, ray, wedges.profile(ray))
   })
 
   View { columns, rows, sights, skyline: trace_skyline(scene, bearing_count) }

@@ -4,8 +4,11 @@
 // knows the steepest slope that any ray in its wedge could meet there, so a ray that has already
 // met steeper ground can skip it.
 
+part proofs/wedges
+
 import parallel
 import ./frame { Axis, Frame, Step }
+import ./geometry { ground, is_over_grid, level_at, level_beside, steps }
 import ./ray { Crossing, Profile, Ray }
 import ./scene { Level, Scene, lowest_level }
 
@@ -13,59 +16,82 @@ import ./scene { Level, Scene, lowest_level }
 // skip more, but take more memory.
 const cells_per_wedge = 8
 
-// The steps from `start` to the run's own position in its wedge. At each of them, no cell that the
-// wedge touches has a level above `ceiling × step`.
-data Run { start: Step, ceiling: Level, has_gap: Bool }
+// The rays in a frame whose `drift / (span + drift)` is from `index / count` up to
+// `(index + 1) / count`.
+data Sector { frame: Frame, index: Step, count: Step } where index < count
 
-data Wedge {
-  // There's a run that ends at each step. As in a Fenwick tree, its length is the largest power of
-  // two that divides the step, so a few runs reach back to the viewpoint from anywhere.
-  runs: List<Run>,
-  // For each step, the one up to there that's likely to be the steepest.
-  peaks: List<Step>,
-}
+// The sectors of all eight frames are numbered from 0.
+fn Sector.numbered(number: Size, count: Step) -> Sector {
+  require number < 8 * count
 
-pub type Wedges { per_frame: Step, wedges: List<Wedge> }
-
-pub fn Wedges.new(scene: Scene) -> Wedges {
-  per_frame = min(scene.grid.columns, scene.grid.rows).ceil_div(cells_per_wedge)
-  wedges = parallel.filled_by(8 * per_frame, at => {
-    survey_wedge(scene, frame_numbered(at % 8), Sector { index: at / 8, count: per_frame })
-  })
-
-  Wedges { per_frame, wedges }
-}
-
-fn frame_numbered(number: Int) -> Frame {
-  Frame {
-    axis: if number < 4 { :columns } else { :rows },
+  frame = Frame {
+    axis: if number % 8 < 4 { :columns } else { :rows },
     is_west: number % 4 >= 2,
     is_north: number % 2 == 1,
   }
+
+  Sector { frame, index: number / 8, count }
 }
 
-fn number_of(frame: Frame) -> Int {
-  4 * Int(frame.axis is :rows) + 2 * Int(frame.is_west) + Int(frame.is_north)
+fn Sector.number(self) -> Size {
+  claim result < 8 * @count and Sector.numbered(result, @count) == self
+
+  8 * @index + 4 * Int(@frame.axis is :rows) + 2 * Int(@frame.is_west) + Int(@frame.is_north)
 }
 
-// The rays whose `drift / (span + drift)` is from `index / count` to `(index + 1) / count`.
-data Sector { index: Step, count: Step } where index < count
+fn Sector.around(ray: Ray, axis: Axis, count: Step) -> Sector {
+  require ray.span(axis) >= 1, count >= 1
 
-fn survey_wedge(scene: Scene, frame: Frame, sector: Sector) -> Wedge {
-  var runs: List<Run> = [Run { start: 0, ceiling: lowest_level, has_gap: false }]
-  var peaks: List<Step> = [0]
-  var peak = 1, peak_ceiling = lowest_level
-  for step in 1..frame.room(scene).ahead {
-    var run = survey_step(scene, frame, sector, step)
+  claim result.frame.axis == axis and result.count == count and result.has(ray)
+
+  index = ray.drift(axis) * count / (ray.span(axis) + ray.drift(axis))
+  Sector { frame: ray.frame(axis), index, count }
+}
+
+// The steps from `start` to the one that the run is listed under. At each of them, no cell that the
+// wedge touches has a level above `ceiling × step`.
+data Run { start: Step, ceiling: Level, has_gap: Bool }
+
+// Each list has an item for each step, from step 1.
+data Wedge {
+  // The run that ends at the step. As in a Fenwick tree, its length is the largest power of two
+  // that divides the step, so a few runs reach back to the viewpoint from anywhere.
+  runs: List<Run>,
+  // The step up to there that's likely to be the steepest.
+  peaks: List<Step>,
+}
+
+pub type Wedges { pub readonly scene: Scene, per_frame: Step, wedges: List<Wedge> }
+  claim @per_frame >= 1 and @wedges.size == 8 * @per_frame
+  claim every at, wedge in @wedges { wedge.bounds(@scene, Sector.numbered(at, @per_frame)) }
+
+pub fn Wedges.new(take scene: Scene) -> Wedges {
+  claim identical(result.scene, old scene)
+
+  per_frame = min(scene.grid.columns, scene.grid.rows).ceil_div(cells_per_wedge)
+  wedges = parallel.filled_by(8 * per_frame, at => survey(scene, Sector.numbered(at, per_frame)))
+  Wedges { scene, per_frame, wedges }
+}
+
+fn survey(scene: Scene, sector: Sector) -> Wedge {
+  claim result.bounds(scene, sector)
+
+  var runs = List<Run>(), peaks = List<Step>(), peak = 1, peak_ceiling = lowest_level
+  for step in 1..sector.frame.room(scene).ahead {
+    invariant runs.size == step - 1 and peaks.size == step - 1 and 1 <= peak <= step
+    invariant every at, run in runs { run.bounds(scene, sector, at + 1) }
+    invariant every at, earlier in peaks { 1 <= earlier <= at + 1 }
+
+    var run = survey_step(scene, sector, step)
     if run.ceiling >= peak_ceiling { (peak, peak_ceiling) = (step, run.ceiling) }
     while run.start > 1 {
-      nearer = runs[run.start - 1]
+      invariant run.bounds(scene, sector, step)
+      decreases run.start
+
+      nearer = runs[run.start - 2]
       if run.start - nearer.start != step + 1 - run.start { break }
-      run = Run {
-        start: nearer.start,
-        ceiling: max(run.ceiling, nearer.ceiling),
-        has_gap: run.has_gap or nearer.has_gap,
-      }
+      proof joined_run_bounds(scene, sector, nearer, run, step)
+      run = nearer.joined(run)
     }
 
     runs.push(run)
@@ -75,19 +101,30 @@ fn survey_wedge(scene: Scene, frame: Frame, sector: Sector) -> Wedge {
   Wedge { runs, peaks }
 }
 
-fn survey_step(scene: Scene, frame: Frame, sector: Sector, step: Step) -> Run {
-  Sector { index, count } = sector
-  beside = frame.room(scene).beside
-  first = step * index / (count - index)
-  last = if index + 1 == count {
-    beside
-  } else {
-    min(beside, (step * (index + 1)).ceil_div(count - index - 1))
+fn Run.joined(self, farther: Run) -> Run {
+  Run {
+    start: @start,
+    ceiling: max(@ceiling, farther.ceiling),
+    has_gap: @has_gap or farther.has_gap,
   }
+}
 
-  var highest = lowest_level, has_gap = false
-  for side in first..last + 1 {
-    if scene.level(frame.cell(scene, step, side)) is some(level) {
+fn survey_step(scene: Scene, sector: Sector, step: Step) -> Run {
+  require step >= 1
+
+  claim result.start == step and result.bounds_step(scene, sector, step)
+
+  var highest: Level = lowest_level, has_gap = false
+  for side in sector.first_side(step)..sector.last_side(scene, step) + 1 {
+    invariant every done in sector.first_side(step)..side {
+      if level_in(scene, sector.frame, step, done) is some(level) {
+        level <= highest
+      } else {
+        has_gap
+      }
+    }
+
+    if scene.level(sector.frame.cell(scene, step, side)) is some(level) {
       highest = max(highest, level)
     } else {
       has_gap = true
@@ -97,28 +134,66 @@ fn survey_step(scene: Scene, frame: Frame, sector: Sector, step: Step) -> Run {
   Run { start: step, ceiling: -(-highest).floor_div(step), has_gap }
 }
 
-pub fn Wedges.profile(self, scene: Scene, ray: Ray) -> Profile {
+// At each step, the sector's rays touch only the cells from `first_side` to `last_side`.
+fn Sector.first_side(self, step: Step) -> Int { step * @index / (@count - @index) }
+
+fn Sector.last_side(self, scene: Scene, step: Step) -> Step {
+  edge = @frame.room(scene).beside
+  next = @index + 1
+  if next == @count { edge } else { min(edge, (step * next).ceil_div(@count - next)) }
+}
+
+pub fn Wedges.profile(self, ray: Ray) -> Profile {
+  proved require @scene.grid.has(@scene.cell_at(ray.east, ray.south))
+
+  claim result.describes(@scene, ray)
+
   var profile = Profile {}
-  for axis in Axis.all {
-    span = ray.span(axis)
-    if span <= 1 { continue }
-    index = ray.drift(axis) * @per_frame / (span + ray.drift(axis))
-    wedge = @wedges[8 * index + number_of(ray.frame(axis))]
-    var step = span - 1
-    profile.add(ray, ray.crossing(scene, axis, wedge.peaks[step]))
-    while step >= 1 {
-      run = wedge.runs[step]
-      bound = Crossing { axis, step, rise: run.ceiling * (step * span) }
-      if (profile.crosses_gap or not run.has_gap)
-          and profile.steepest is some(steepest)
-          and not ray.outranks(bound, steepest) {
-        step = run.start - 1
-      } else {
-        profile.add(ray, ray.crossing(scene, axis, step))
-        step -= 1
+  @scan(edit profile, ray, :columns)
+  @scan(edit profile, ray, :rows)
+  profile
+}
+
+fn Wedges.scan(self, edit profile: Profile, ray: Ray, axis: Axis) {
+  proved require @scene.grid.has(@scene.cell_at(ray.east, ray.south)), profile.is_sound(@scene, ray)
+
+  claim profile.improves_on(old profile, @scene, ray)
+  claim every step in 1..steps(ray, axis) { profile.covers(@scene, ray, axis, step) }
+
+  if ray.span(axis) <= 1 { return }
+  sector = Sector.around(ray, axis, @per_frame)
+  wedge = @wedges[sector.number()]
+  prove wedge.bounds(@scene, sector)
+  var step = ray.span(axis) - 1
+
+  // Starting with a good guess lets more runs be skipped.
+  peak = wedge.peaks[step - 1]
+  proof stays_over_grid(@scene, ray, axis, peak)
+  profile.add(@scene, ray, axis, peak)
+  while step >= 1 {
+    invariant 0 <= step < steps(ray, axis) and profile.improves_on(old profile, @scene, ray)
+    invariant every done in step + 1..steps(ray, axis) { profile.covers(@scene, ray, axis, done) }
+    decreases step
+
+    run = wedge.runs[step - 1]
+    if can_skip(profile, ray, axis, run, step) {
+      prove every skipped in run.start..=step { profile.covers(@scene, ray, axis, skipped) } by {
+        skipping_is_safe(@scene, sector, profile, ray, run, step, skipped)
       }
+
+      step = run.start - 1
+    } else {
+      proof stays_over_grid(@scene, ray, axis, step)
+      profile.add(@scene, ray, axis, step)
+      step -= 1
     }
   }
+}
 
-  profile
+// Whether nothing in the run that ends at `step` could change the profile.
+fn can_skip(profile: Profile, ray: Ray, axis: Axis, run: Run, step: Step) -> Bool {
+  if run.has_gap and not profile.crosses_gap { return false }
+  steepest = profile.steepest else return false
+  lead = run.ceiling * (ray.span(axis) * steepest.step) - steepest.rise
+  lead < 0 or (lead == 0 and not ray.is_beyond(axis, step, steepest))
 }

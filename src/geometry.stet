@@ -1,0 +1,58 @@
+// Where the ground lies under a ray. The claims are written in these terms, which use exact
+// arithmetic and none of the code that they judge.
+
+import ./frame { Axis }
+import ./ray { Ray }
+import ./scene { Scene, max_radius }
+
+// The number of levels in one unit of height.
+pub spec fn unit(scene: Scene) -> Int { 2 * (scene.observer.planet_radius else max_radius) }
+
+// How far a cell is above the eye, once it has fallen by distance² / (2 × radius).
+pub spec fn level_at(scene: Scene, east: Int, south: Int) -> Int? {
+  viewpoint = scene.observer.viewpoint
+  eye = scene.observer.eye_height + try scene.grid.height_at(viewpoint.column, viewpoint.row)
+  height = try scene.grid.height_at(viewpoint.column + east, viewpoint.row + south)
+  x = east * scene.grid.spacing.east_west
+  y = south * scene.grid.spacing.north_south
+  fall = if scene.observer.planet_radius is none { 0 } else { x * x + y * y }
+  (height - eye) * unit(scene) - fall
+}
+
+// The number of columns or rows from one end of a ray to the other.
+pub spec fn steps(ray: Ray, axis: Axis) -> Int {
+  if axis is :columns { ray.east.abs() } else { ray.south.abs() }
+}
+
+// The level of a cell in the column or row that a ray crosses at `step`.
+pub spec fn level_beside(scene: Scene, ray: Ray, axis: Axis, step: Int, side: Int) -> Int? {
+  (x, y) = if axis is :columns { (step, side) } else { (side, step) }
+  level_at(scene, if ray.east < 0 { -x } else { x }, if ray.south < 0 { -y } else { y })
+}
+
+// The level of the ground that a ray crosses at `step`, times the ray's number of steps.
+pub spec fn ground(scene: Scene, ray: Ray, axis: Axis, step: Int) -> Int? {
+  count = steps(ray, axis)
+  if count == 0 { return none }
+  aside = step * steps(ray, if axis is :columns { :rows } else { :columns })
+  before = try level_beside(scene, ray, axis, step, aside / count)
+  if aside % count == 0 { return before * count }
+  after = try level_beside(scene, ray, axis, step, aside / count + 1)
+  before * count + (after - before) * (aside % count)
+}
+
+pub spec fn is_over_grid(scene: Scene, ray: Ray, axis: Axis, step: Int) -> Bool {
+  count = steps(ray, axis)
+  viewpoint = scene.observer.viewpoint
+  0 <= viewpoint.column * count + ray.east * step <= (scene.grid.columns - 1) * count
+    and 0 <= viewpoint.row * count + ray.south * step <= (scene.grid.rows - 1) * count
+}
+
+// Whether the ray passes over part of the grid whose height is missing.
+pub spec fn meets_gap(scene: Scene, ray: Ray) -> Bool {
+  any axis: Axis {
+    any step in 1..steps(ray, axis) {
+      is_over_grid(scene, ray, axis, step) and ground(scene, ray, axis, step) is none
+    }
+  }
+}
