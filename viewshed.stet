@@ -3,9 +3,9 @@
 pub module
 
 import ./src/grid as grids
-import ./src/horizon as horizons
-import ./src/scene as scenes { Scene }
-import ./src/sight as sights
+import ./src/horizon as horizons { is_horizon, ray_toward }
+import ./src/scene as scenes { Scene, can_observe }
+import ./src/sight as sights { is_sight_at }
 import ./src/view as views
 
 pub type Side = grids.Side
@@ -31,6 +31,18 @@ pub const radio_earth_radius_meters = earth_radius_meters * 4 / 3
 
 // Follows the sight line to every cell, and finds the horizon on `bearing_count` bearings.
 pub fn view(grid: Grid, observer: Observer, bearing_count: Int = 360) -> View fails ViewError {
+  claim succeeds == (can_observe(grid, observer) and Size.of(bearing_count) is not none)
+  claim if succeeds {
+    every cell: Cell {
+      is_sight_at(result.at(cell), Scene.new(grid, observer), cell)
+    }
+  }
+
+  claim if succeeds {
+    result.skyline.size == bearing_count
+      and views.is_skyline(result.skyline, Scene.new(grid, observer))
+  }
+
   scene = Scene.new(grid, observer)
   count = Size.of(bearing_count) else fail :bearing_count_out_of_range
   views.look_around(scene, count)
@@ -38,12 +50,20 @@ pub fn view(grid: Grid, observer: Observer, bearing_count: Int = 360) -> View fa
 
 // Follows one sight line. A target outside the grid is unknown.
 pub fn sight(grid: Grid, observer: Observer, target: Cell) -> Sight fails ViewError {
+  claim succeeds == can_observe(grid, observer)
+  claim if succeeds { is_sight_at(result, Scene.new(grid, observer), target) }
+
   sights.look_at(Scene.new(grid, observer), target)
 }
 
 // Finds the horizon on one bearing, which is measured clockwise from north.
 pub fn horizon(grid: Grid, observer: Observer, bearing_degrees: F64) -> Horizon fails ViewError {
+  claim succeeds == (can_observe(grid, observer) and bearing_degrees.is_finite())
+  claim if succeeds {
+    is_horizon(result, Scene.new(grid, observer), ray_toward(bearing_degrees, grid.spacing))
+  }
+
   scene = Scene.new(grid, observer)
   if not bearing_degrees.is_finite() { fail :bearing_not_finite }
-  horizons.look_along(scene, horizons.ray_toward(bearing_degrees, grid.spacing))
+  horizons.look_along(scene, ray_toward(bearing_degrees, grid.spacing))
 }

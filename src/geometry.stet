@@ -2,6 +2,7 @@
 // arithmetic and none of the code that they judge.
 
 import ./frame { Axis }
+import ./grid { Cell }
 import ./ray { Ray }
 import ./scene { Scene, max_radius }
 
@@ -54,5 +55,42 @@ pub spec fn meets_gap(scene: Scene, ray: Ray) -> Bool {
     any step in 1..steps(ray, axis) {
       is_over_grid(scene, ray, axis, step) and ground(scene, ray, axis, step) is none
     }
+  }
+}
+
+// Whether known ground at `step` is above the line from the eye to `lift` above the ray's last
+// cell.
+pub spec fn blocks(scene: Scene, ray: Ray, axis: Axis, step: Int, lift: Int) -> Bool {
+  ground(scene, ray, axis, step) is some(rise)
+    and level_at(scene, ray.east, ray.south) is some(target)
+    and rise > (target + lift * unit(scene)) * step
+}
+
+pub spec fn is_blocked(scene: Scene, ray: Ray, lift: Int) -> Bool {
+  any axis: Axis {
+    any step in 1..steps(ray, axis) { blocks(scene, ray, axis, step, lift) }
+  }
+}
+
+// Whether the ray, at `step`, is less than one cell from the center of `cell`.
+pub spec fn passes(scene: Scene, ray: Ray, axis: Axis, step: Int, cell: Cell) -> Bool {
+  count = steps(ray, axis)
+  x = (cell.column - scene.observer.viewpoint.column) * count - ray.east * step
+  y = (cell.row - scene.observer.viewpoint.row) * count - ray.south * step
+  x.abs() + y.abs() < count
+}
+
+// Whether the ground at `step` is known, and no known ground under the ray looks higher.
+pub spec fn looks_highest(scene: Scene, ray: Ray, axis: Axis, step: Int) -> Bool {
+  ground(scene, ray, axis, step) is some(crest) and every other: Axis {
+    every at in 1..steps(ray, other) {
+      if ground(scene, ray, other, at) is some(rise) { rise * step <= crest * at }
+    }
+  }
+}
+
+pub spec fn meets_ground(scene: Scene, ray: Ray) -> Bool {
+  any axis: Axis {
+    any step in 1..steps(ray, axis) { ground(scene, ray, axis, step) is not none }
   }
 }

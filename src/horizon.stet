@@ -1,5 +1,7 @@
 // Where the land meets the sky.
 
+import ./frame { Axis }
+import ./geometry { ground, looks_highest, meets_gap, meets_ground, passes, steps }
 import ./grid { Cell, Spacing, max_side }
 import ./ray { Crossing, Ray }
 import ./scene { Offset, Scene }
@@ -15,6 +17,22 @@ pub type Horizon =
   | at_least(Crest)
   // There's no known ground in this direction.
   | unknown
+
+pub spec fn is_horizon(horizon: Horizon, scene: Scene, ray: Ray) -> Bool {
+  match horizon {
+    :known(crest) => is_crest(crest, scene, ray) and not meets_gap(scene, ray)
+    :at_least(crest) => is_crest(crest, scene, ray) and meets_gap(scene, ray)
+    :unknown => not meets_ground(scene, ray)
+  }
+}
+
+spec fn is_crest(crest: Crest, scene: Scene, ray: Ray) -> Bool {
+  any axis: Axis {
+    any step in 1..steps(ray, axis) {
+      looks_highest(scene, ray, axis, step) and passes(scene, ray, axis, step, crest.ridge)
+    }
+  }
+}
 
 // Returns a ray that ends beyond any grid. Its direction is right to about a millionth of a cell
 // for each cell that it passes.
@@ -33,6 +51,8 @@ fn share_of_max_side(share: F64) -> Offset {
 }
 
 pub fn look_along(scene: Scene, ray: Ray) -> Horizon {
+  claim is_horizon(result, scene, ray)
+
   profile = ray.profile(scene)
   steepest = profile.steepest else return :unknown
   crest = crest_at(scene, ray, steepest)
@@ -40,6 +60,8 @@ pub fn look_along(scene: Scene, ray: Ray) -> Horizon {
 }
 
 fn crest_at(scene: Scene, ray: Ray, crossing: Crossing) -> Crest {
+  proved require crossing.is_under(scene, ray)
+
   spacing = scene.grid.spacing
   length = F64(ray.east * spacing.east_west).hypot(F64(ray.south * spacing.north_south))
   span = F64(ray.span(crossing.axis))

@@ -6,7 +6,7 @@
 part proofs/ray
 
 import ./frame { Axis, Frame, Room, Step }
-import ./geometry { ground, is_over_grid, level_beside, meets_gap, steps }
+import ./geometry { ground, is_over_grid, level_beside, meets_gap, passes, steps }
 import ./grid { Cell }
 import ./scene { Offset, Scene }
 
@@ -53,6 +53,10 @@ pub data Crossing { axis: Axis, step: Step, rise: Rise }
 
 pub type Rise = i128 where -(1 << 101) <= it <= 1 << 101
 
+pub spec fn Crossing.is_under(self, scene: Scene, ray: Ray) -> Bool {
+  1 <= @step < steps(ray, @axis) and ground(scene, ray, @axis, @step) == @rise
+}
+
 // Returns none if either of the cells that the ray passes between has no height.
 pub fn Ray.crossing(self, scene: Scene, axis: Axis, step: Step) -> Crossing? {
   require step < @span(axis)
@@ -78,7 +82,9 @@ pub fn Ray.is_beyond(self, axis: Axis, step: Step, crossing: Crossing) -> Bool {
 
 // The cell that stands for a crossing: the higher of the two beside it, or else the closer.
 pub fn Ray.ridge(self, scene: Scene, crossing: Crossing) -> Cell {
-  require crossing.step < @span(crossing.axis)
+  proved require crossing.is_under(scene, self)
+
+  claim passes(scene, self, crossing.axis, crossing.step, result)
 
   Straddle { before, after, weight } = @straddle(scene, crossing.axis, crossing.step)
   before_height = scene.grid.height(before) else panic("a crossing is on known ground")
@@ -96,11 +102,7 @@ pub data Profile { steepest: Crossing? = none, crosses_gap: Bool = false }
 // Whether all that the profile reports is really under the ray.
 pub spec fn Profile.is_sound(self, scene: Scene, ray: Ray) -> Bool {
   (not @crosses_gap or meets_gap(scene, ray))
-    and if @steepest is some(Crossing { axis, step, rise }) {
-      1 <= step < steps(ray, axis) and ground(scene, ray, axis, step) == rise
-    } else {
-      true
-    }
+    and if @steepest is some(steepest) { steepest.is_under(scene, ray) } else { true }
 }
 
 // Whether the ground at a step is no steeper than the profile says, or is a gap that it reports.

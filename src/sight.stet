@@ -1,8 +1,13 @@
 // What an observer can tell of one cell.
 
+import ./geometry { blocks, ground, is_blocked, level_at, meets_gap, passes, steps, unit }
 import ./grid { Cell }
 import ./ray { Profile, Ray }
 import ./scene { Scene }
+
+part proofs/sight
+
+import ./frame { Axis }
 
 // A cell is unknown if its own height is missing, or if no known ground blocks its sight line but
 // the line crosses missing data.
@@ -17,14 +22,50 @@ pub data Obstruction {
   crosses_gap: Bool,
 }
 
+// What each answer promises about the cell at the end of a ray.
+pub spec fn is_sight_along(sight: Sight, scene: Scene, ray: Ray) -> Bool {
+  is_in_doubt = level_at(scene, ray.east, ray.south) is none or meets_gap(scene, ray)
+  match sight {
+    :visible => not is_blocked(scene, ray, 0) and not is_in_doubt
+    :unknown => not is_blocked(scene, ray, 0) and is_in_doubt
+    :hidden(obstruction) => is_blocked(scene, ray, 0) and is_obstruction(obstruction, scene, ray)
+  }
+}
+
+// The extra height clears all known ground, and with one unit less the ridge is still in the way.
+spec fn is_obstruction(obstruction: Obstruction, scene: Scene, ray: Ray) -> Bool {
+  Obstruction { ridge, extra_height, crosses_gap } = obstruction
+  extra_height >= 1
+    and not is_blocked(scene, ray, extra_height)
+    and crosses_gap == meets_gap(scene, ray)
+    and any axis: Axis {
+      any step in 1..steps(ray, axis) {
+        blocks(scene, ray, axis, step, extra_height - 1) and passes(scene, ray, axis, step, ridge)
+      }
+    }
+}
+
+pub spec fn is_sight_at(sight: Sight, scene: Scene, target: Cell) -> Bool {
+  if scene.grid.has(target) {
+    is_sight_along(sight, scene, ray_to(scene, target))
+  } else {
+    sight is :unknown
+  }
+}
+
 pub fn ray_to(scene: Scene, target: Cell) -> Ray {
   require scene.grid.has(target)
+
+  claim scene.observer.viewpoint.column + result.east == target.column
+  claim scene.observer.viewpoint.row + result.south == target.row
 
   viewpoint = scene.observer.viewpoint
   Ray { east: target.column - viewpoint.column, south: target.row - viewpoint.row }
 }
 
 pub fn look_at(scene: Scene, target: Cell) -> Sight {
+  claim is_sight_at(result, scene, target)
+
   if not scene.grid.has(target) { return :unknown }
   ray = ray_to(scene, target)
   judge(scene, ray, ray.profile(scene))
@@ -32,6 +73,11 @@ pub fn look_at(scene: Scene, target: Cell) -> Sight {
 
 // Decides about the cell at the end of a ray, given the ground under that ray.
 pub fn judge(scene: Scene, ray: Ray, profile: Profile) -> Sight {
+  proved require profile.describes(scene, ray)
+
+  claim is_sight_along(result, scene, ray)
+
+  proof steepest_decides(scene, ray, profile, 0)
   Profile { steepest, crosses_gap } = profile
   target_level = scene.level(scene.cell_at(ray.east, ray.south)) else return :unknown
   if steepest is some(crossing) {
@@ -39,6 +85,8 @@ pub fn judge(scene: Scene, ray: Ray, profile: Profile) -> Sight {
     if shortfall > 0 {
       gain_per_unit = i128(scene.levels_per_unit) * crossing.step
       extra_height = Int((shortfall - 1) / gain_per_unit + 1)
+      proof steepest_decides(scene, ray, profile, extra_height)
+      prove blocks(scene, ray, crossing.axis, crossing.step, extra_height - 1)
       return :hidden(Obstruction { ridge: ray.ridge(scene, crossing), extra_height, crosses_gap })
     }
   }

@@ -2,12 +2,19 @@
 
 import parallel
 import ./grid { Cell, Side }
-import ./horizon { Horizon, look_along, ray_toward }
+import ./horizon { Horizon, is_horizon, look_along, ray_toward }
 import ./scene { Scene }
-import ./sight { Sight, judge, ray_to }
+import ./sight { Sight, is_sight_at, judge, ray_to }
 import ./wedges { Wedges }
 
 pub data SkylinePoint { bearing_degrees: F64, horizon: Horizon }
+
+pub spec fn is_skyline(skyline: [SkylinePoint], scene: Scene) -> Bool {
+  every point in skyline {
+    point.bearing_degrees.is_finite()
+      and is_horizon(point.horizon, scene, ray_toward(point.bearing_degrees, scene.grid.spacing))
+  }
+}
 
 pub type View {
   pub readonly columns: Side,
@@ -25,18 +32,31 @@ pub fn View.at(self, cell: Cell) -> Sight {
 }
 
 pub fn look_around(scene: Scene, bearing_count: Size) -> View {
+  claim every cell: Cell { is_sight_at(result.at(cell), scene, cell) }
+  claim result.skyline.size == bearing_count and is_skyline(result.skyline, scene)
+
   columns = scene.grid.columns
   rows = scene.grid.rows
   wedges = Wedges.new(scene)
   sights = parallel.filled_by(columns * rows, at => {
-    ray = ray_to(scene, Cell { column: at % columns, row: at / columns })
-    judge(scene, ray, wedges.profile(ray))
+    look_through(wedges, Cell { column: at % columns, row: at / columns })
   })
 
   View { columns, rows, sights, skyline: trace_skyline(scene, bearing_count) }
 }
 
+fn look_through(wedges: Wedges, target: Cell) -> Sight {
+  require wedges.scene.grid.has(target)
+
+  claim is_sight_at(result, wedges.scene, target)
+
+  ray = ray_to(wedges.scene, target)
+  judge(wedges.scene, ray, wedges.profile(ray))
+}
+
 fn trace_skyline(scene: Scene, bearing_count: Size) -> List<SkylinePoint> {
+  claim result.size == bearing_count and is_skyline(result, scene)
+
   parallel.filled_by(bearing_count, at => {
     bearing_degrees = 360.0 * F64(at) / F64(bearing_count)
     horizon = look_along(scene, ray_toward(bearing_degrees, scene.grid.spacing))

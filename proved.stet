@@ -1,0 +1,173 @@
+// Laws that compare two calls. This file is only here for its proofs.
+
+import ./src/frame { Axis }
+import ./src/geometry {
+  blocks, ground, is_blocked, is_over_grid, level_at, level_beside, meets_gap, steps, unit,
+}
+import ./src/ray { Ray }
+import ./src/scene { Scene, can_observe }
+import ./src/sight { ray_to }
+import ./viewshed { Cell, Grid, Observer }
+
+pub proof fn raising_the_eye_hides_nothing(grid: Grid, low: Observer, high: Observer, cell: Cell) {
+  require can_observe(grid, low), can_observe(grid, high), is_raised(low, high)
+
+  claim if viewshed.sight(grid, low, cell) returns :visible
+      and viewshed.sight(grid, high, cell) returns after {
+    after is :visible
+  }
+
+  claim if viewshed.view(grid, low) returns before and viewshed.view(grid, high) returns after {
+    if before.at(cell) is :visible { after.at(cell) is :visible }
+  }
+
+  if grid.has(cell) {
+    below = Scene.new(grid, low)
+    no_new_obstacle(below, Scene.new(grid, high), ray_to(below, cell))
+  }
+}
+
+spec fn is_raised(low: Observer, high: Observer) -> Bool {
+  high == Observer { ..low, eye_height: high.eye_height } and high.eye_height >= low.eye_height
+}
+
+proof fn no_new_obstacle(low: Scene, high: Scene, ray: Ray) {
+  require identical(low.grid, high.grid), is_raised(low.observer, high.observer)
+
+  claim if is_blocked(high, ray, 0) { is_blocked(low, ray, 0) }
+  claim if meets_gap(high, ray) { meets_gap(low, ray) }
+
+  prove every axis: Axis {
+    every step in 1..steps(ray, axis) {
+      (blocks(low, ray, axis, step, 0) or not blocks(high, ray, axis, step, 0))
+        and (ground(low, ray, axis, step) is none) == (ground(high, ray, axis, step) is none)
+    }
+  } by {
+    everything_sinks_alike(low, high, ray, axis, step)
+  }
+}
+
+// Seen from a higher eye, the ground sinks by the whole lift, and the sight line by only a part.
+proof fn everything_sinks_alike(low: Scene, high: Scene, ray: Ray, axis: Axis, step: Int) {
+  require identical(low.grid, high.grid), is_raised(low.observer, high.observer)
+  require 1 <= step < steps(ray, axis)
+
+  claim (ground(low, ray, axis, step) is none) == (ground(high, ray, axis, step) is none)
+  claim if blocks(high, ray, axis, step, 0) { blocks(low, ray, axis, step, 0) }
+
+  lift = (high.observer.eye_height - low.observer.eye_height) * unit(low)
+  side = step * ray.drift(axis) / steps(ray, axis)
+  prove lift >= 0
+  prove sinks(level_at(low, ray.east, ray.south), level_at(high, ray.east, ray.south), lift)
+  prove sinks(
+    level_beside(low, ray, axis, step, side),
+    level_beside(high, ray, axis, step, side),
+    lift,
+  )
+  prove sinks(
+    level_beside(low, ray, axis, step, side + 1),
+    level_beside(high, ray, axis, step, side + 1),
+    lift,
+  )
+  prove sinks(ground(low, ray, axis, step), ground(high, ray, axis, step), lift * steps(ray, axis))
+  mul_monotonic(step, steps(ray, axis), lift)
+}
+
+spec fn sinks(before: Int?, after: Int?, amount: Int) -> Bool {
+  if before is some(level) { after == level - amount } else { after is none }
+}
+
+// `raised` is the same land with only the target made higher.
+pub proof fn extra_height_is_exact(
+  grid: Grid,
+  raised: Grid,
+  observer: Observer,
+  target: Cell,
+  lift: Size,
+) {
+  require can_observe(grid, observer), can_observe(raised, observer)
+  require differs_only_at(grid, raised, target)
+  require grid.height(target) is some(height) and raised.height(target) == height + lift
+
+  claim if viewshed.sight(grid, observer, target) returns :hidden(obstruction)
+      and viewshed.sight(raised, observer, target) returns after {
+    match after {
+      :hidden(_) => lift < obstruction.extra_height
+      :unknown => lift >= obstruction.extra_height and obstruction.crosses_gap
+      :visible => lift >= obstruction.extra_height and not obstruction.crosses_gap
+    }
+  }
+
+  before = Scene.new(grid, observer)
+  ray = ray_to(before, target)
+  if viewshed.sight(grid, observer, target) returns :hidden(obstruction) {
+    only_the_target_moves(before, Scene.new(raised, observer), ray, lift)
+    more_lift_never_blocks(before, ray, obstruction.extra_height, lift)
+    more_lift_never_blocks(before, ray, lift, obstruction.extra_height - 1)
+  }
+}
+
+spec fn differs_only_at(a: Grid, b: Grid, target: Cell) -> Bool {
+  a.columns == b.columns
+    and a.rows == b.rows
+    and a.spacing == b.spacing
+    and every column in 0..a.columns {
+      every row in 0..a.rows {
+        (column == target.column and row == target.row)
+          or a.height_at(column, row) == b.height_at(column, row)
+      }
+    }
+}
+
+proof fn only_the_target_moves(before: Scene, after: Scene, ray: Ray, lift: Int) {
+  spec target = before.cell_at(ray.east, ray.south)
+
+  require before.observer == after.observer, differs_only_at(before.grid, after.grid, target)
+  require before.grid.height(target) is some(height) and after.grid.height(target) == height + lift
+  require ray.east != 0 or ray.south != 0
+
+  claim is_blocked(after, ray, 0) == is_blocked(before, ray, lift)
+  claim meets_gap(after, ray) == meets_gap(before, ray)
+
+  prove sinks(
+    level_at(after, ray.east, ray.south),
+    level_at(before, ray.east, ray.south),
+    lift * unit(before),
+  )
+  prove every axis: Axis {
+    every step in 1..steps(ray, axis) {
+      ground(after, ray, axis, step) == ground(before, ray, axis, step)
+        and blocks(after, ray, axis, step, 0) == blocks(before, ray, axis, step, lift)
+        and is_over_grid(after, ray, axis, step) == is_over_grid(before, ray, axis, step)
+    }
+  } by {
+    ground_is_unmoved(before, after, ray, axis, step)
+  }
+}
+
+// No ground on the way to a target is interpolated from the target itself.
+proof fn ground_is_unmoved(before: Scene, after: Scene, ray: Ray, axis: Axis, step: Int) {
+  require before.observer == after.observer, 1 <= step < steps(ray, axis)
+  require differs_only_at(before.grid, after.grid, before.cell_at(ray.east, ray.south))
+
+  claim ground(after, ray, axis, step) == ground(before, ray, axis, step)
+
+  side = step * ray.drift(axis) / steps(ray, axis)
+  prove every near in side..=side + 1 {
+    level_beside(after, ray, axis, step, near) == level_beside(before, ray, axis, step, near)
+  }
+}
+
+proof fn more_lift_never_blocks(scene: Scene, ray: Ray, less: Int, more: Int) {
+  claim if less <= more and is_blocked(scene, ray, more) { is_blocked(scene, ray, less) }
+
+  if less <= more {
+    prove every axis: Axis {
+      every step in 1..steps(ray, axis) {
+        blocks(scene, ray, axis, step, less) or not blocks(scene, ray, axis, step, more)
+      }
+    } by {
+      mul_monotonic(less, more, unit(scene) * step)
+    }
+  }
+}
