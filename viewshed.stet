@@ -2,6 +2,8 @@
 
 pub module
 
+must only panic explicitly
+
 import ./src/grid as grids
 import ./src/horizon as horizons { is_horizon, ray_toward }
 import ./src/scene as scenes { Scene, can_observe }

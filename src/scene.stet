@@ -89,10 +89,10 @@ pub fn Scene.new(grid: Grid, observer: Observer) -> Scene fails ViewError {
 fn fits_on_planet(grid: Grid, radius: Int) -> Bool {
   width = (grid.columns - 1) * grid.spacing.east_west
   depth = (grid.rows - 1) * grid.spacing.north_south
-  max(width, depth) <= 7 * radius
+  max(width, depth) <= 7 * i128(radius)
 }
 
-pub fn Scene.cell_at(self, east: Int, south: Int) -> Cell {
+pub fn Scene.cell_at(self, east: Offset, south: Offset) -> Cell {
   Cell { column: @observer.viewpoint.column + east, row: @observer.viewpoint.row + south }
 }
 
@@ -100,11 +100,23 @@ pub fn Scene.cell_at(self, east: Int, south: Int) -> Cell {
 pub fn Scene.level(self, cell: Cell) -> Level? {
   spec viewpoint = @observer.viewpoint
   claim result == level_at(self, cell.column - viewpoint.column, cell.row - viewpoint.row)
+  claim if result is some(level) {
+    -(1 << 43) * @levels_per_unit <= level <= (1 << 32) * @levels_per_unit
+  }
 
   height = try @grid.height(cell)
   flat = i128(height - @eye_altitude) * @levels_per_unit
+  prove -(1 << 37) * @levels_per_unit <= flat <= (1 << 32) * @levels_per_unit
   if @observer.planet_radius is none { return flat }
   east = (cell.column - @observer.viewpoint.column) * @grid.spacing.east_west
   south = (cell.row - @observer.viewpoint.row) * @grid.spacing.north_south
+  proof fall_is_bounded(east, @levels_per_unit / 2)
+  proof fall_is_bounded(south, @levels_per_unit / 2)
   flat - i128(east) * east - i128(south) * south
+}
+
+proof fn fall_is_bounded(distance: Int, radius: Int) {
+  require distance.abs() <= 7 * radius, radius <= max_radius
+
+  claim 0 <= distance * distance <= 49 * max_radius * radius
 }

@@ -1,6 +1,8 @@
 // What an observer can tell of one cell.
 
-import ./geometry { blocks, ground, is_blocked, level_at, meets_gap, passes, steps, unit }
+import ./geometry {
+  blocks, ground, is_blocked, level_at, level_beside, meets_gap, passes, steps, unit,
+}
 import ./grid { Cell }
 import ./ray { Profile, Ray }
 import ./scene { Scene }
@@ -84,6 +86,9 @@ pub fn judge(scene: Scene, ray: Ray, profile: Profile) -> Sight {
     shortfall = crossing.rise - target_level * crossing.step
     if shortfall > 0 {
       gain_per_unit = i128(scene.levels_per_unit) * crossing.step
+      proof ground_is_bounded(scene, ray, crossing.axis, crossing.step)
+      proof mul_monotonic(-(1 << 43) * unit(scene), target_level, crossing.step)
+      prove shortfall <= (1 << 53) * gain_per_unit
       extra_height = Int((shortfall - 1) / gain_per_unit + 1)
       proof steepest_decides(scene, ray, profile, extra_height)
       prove blocks(scene, ray, crossing.axis, crossing.step, extra_height - 1)

@@ -59,6 +59,8 @@ fn trace_skyline(scene: Scene, bearing_count: Size) -> List<SkylinePoint> {
 
   parallel.filled_by(bearing_count, at => {
     bearing_degrees = 360.0 * F64(at) / F64(bearing_count)
+    prove 0 <= at < bearing_count
+    prove F64(bearing_count) >= 1.0
     horizon = look_along(scene, ray_toward(bearing_degrees, scene.grid.spacing))
     SkylinePoint { bearing_degrees, horizon }
   })

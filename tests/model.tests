@@ -88,3 +88,12 @@ test "the tallest cliff at the start of the longest line gives an exact answer" 
   expect sight(grid, at_corner(0), cell(999_999, 0)) is :hidden(obstruction)
     and obstruction.extra_height == 999_999 * ((1 << 32) - 1)
 }
+
+// From the ground, the first cell is the ridge. It has fallen by 5 million, and the last by 700²
+// times that.
+test "the longest line around the largest planet gives an exact answer" {
+  grid = Grid.new(701, List.filled(701, 0), Spacing.square(1_000_000_000))
+  observer = Observer { ..at_corner(0), planet_radius: 100_000_000_000 }
+  expect sight(grid, observer, cell(700, 0)) is :hidden(obstruction)
+    and obstruction.extra_height == 5_000_000 * (700 * 700 - 700)
+}

@@ -37,3 +37,15 @@ test "a lone cell sees itself, and no horizon on any of 360 bearings" {
 test "a negative number of bearings is refused" {
   expect view(land([[3]]), at_corner(0), bearing_count: -1) fails :bearing_count_out_of_range
 }
+
+test "a view agrees with each sight line at the limits of every length" {
+  (low, high) = (i32.min_value(), i32.max_value())
+  grid =
+    land([[low, high, low, high], [high, low, none, low], [low, high, high, low]], 1_000_000_000)
+  observer = Observer {
+    ..at_corner(each(0, 100_000_000_000)),
+    planet_radius: each(500_000_000, 100_000_000_000),
+  }
+
+  expect view(grid, observer).sights == cells_of(grid).map(target => sight(grid, observer, target))
+}
