@@ -19,3 +19,16 @@
 5. The ridge that's reported for a hidden cell really blocks it.
 6. No known ground in a direction stands above the horizon that's reported for it.
 7. The whole view says the same of a cell as asking about that cell alone.
+
+## Other rules
+- The viewpoint's own cell is visible. A viewpoint with no height is refused, as is an eye below the
+  ground.
+- A target outside the grid is unknown, and isn't an error.
+- Ground between a known cell and a missing one is missing, however high the known one is. A line
+  through a cell's exact center depends on that cell alone.
+- A ridge between two cells is named as the higher one, or at equal heights the one closer to the
+  line. Of two ridges that look equally high, the farther is reported.
+- The skyline samples its bearings, so a thin peak can fall between two of them. A bearing is
+  followed to about a millionth of a cell for each cell of distance.
+- With curvature, a grid whose side is longer than seven radii is refused, since it would wrap
+  around the planet.

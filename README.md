@@ -1,3 +1,113 @@
 # viewshed
 
-A Stet package that computes what a raised viewpoint sees of a height grid.
+A Stet package that computes what a raised viewpoint sees of a height grid: which cells are visible,
+hidden or unknown, which ridge blocks each hidden cell, how much higher that cell would have to be,
+and the skyline. Sight lines are compared in whole numbers, so rounding never changes what's visible.
+
+## Using it
+
+Add the package to your program with `stet add DIR land/viewshed`, where DIR is this folder.
+
+```stet
+import land/viewshed { Cell, Grid, Observer, Spacing }
+
+fn main() {
+  // Heights in meters, 30 meters apart, with north at the top. `none` is missing data.
+  grid = Grid.from_rows([
+    [10, 10, 15, 10, 10],
+    [10, 10, 10, 10, 10],
+    [10, 10, none, 10, 10],
+  ], Spacing.square(30))
+
+  observer = Observer {
+    viewpoint: Cell { column: 0, row: 0 },
+    eye_height: 2,
+    planet_radius: viewshed.earth_radius_meters,  // Leave this out for a flat world.
+  }
+
+  view = viewshed.view(grid, observer)
+  Console.print(match view.at(Cell { column: 4, row: 0 }) {
+    :visible => "visible"
+    :hidden(found) => "behind column {found.ridge.column}, by {found.extra_height} m"
+    :unknown => "unknown"
+  })
+
+  if view.skyline[90].horizon is :known(crest) {
+    Console.print("the horizon to the east is at {crest.elevation_degrees.to_fixed(1)} degrees")
+  }
+}
+```
+
+This prints:
+
+    behind column 2, by 9 m
+    the horizon to the east is at 2.9 degrees
+
+For a longer example that draws a map, build the demo: `stet build demo/main.stet -o tmp/demo && tmp/demo`.
+
+| Call | What it returns |
+|-|-|
+| `Grid.from_rows(rows, spacing)` | A grid. `Grid.new(columns, heights, spacing)` takes one flat list. |
+| `view(grid, observer, bearing_count: 360)` | A `Sight` for every cell, through `at(cell)` or `sights`, and the `skyline` on evenly spaced bearings. |
+| `sight(grid, observer, target)` | The `Sight` of one cell, such as the far end of a radio link. |
+| `horizon(grid, observer, bearing_degrees)` | The `Horizon` on one bearing, clockwise from north. |
+
+- A **`Sight`** is `visible`, `unknown` or `hidden`, with a `ridge`, an `extra_height` and
+  `crosses_gap`. A mast of the extra height clears all known ground. If `crosses_gap` is true, missing
+  ground might still hide it.
+- A **`Horizon`** is `known(crest)`, `at_least(crest)` if missing ground might stand higher, or
+  `unknown` if there's no known ground that way. A crest has a `ridge`, a `distance` and
+  `elevation_degrees`. Land beyond the grid isn't counted.
+- **Use one unit** for heights, spacing, eye height and radius. For finer answers, use centimeters.
+  Cells needn't be square: `Spacing { east_west: 22, north_south: 31 }`.
+- **The ground** is a mesh that joins each cell's center to its four neighbors. A sight line is tested
+  wherever it crosses a column or a row, and clears ground that it only touches.
+- **Curvature** lowers each cell by distance² / (2 × radius), which is good for distances that are
+  small beside the radius. `optical_earth_radius_meters` and `radio_earth_radius_meters` also allow
+  for the air's refraction.
+- **Limits.** Heights are `i32`. A side may have up to 10⁶ cells, spacing may be up to 10⁹, and eye
+  height and radius up to 10¹¹. Bad input fails with a `GridError` or a `ViewError`.
+
+## Speed
+
+`view` uses every core, and skips ground that can't matter to a sight line. These times are from
+bench/main.stet on four cores. The larger grid needs about 700 MB.
+
+| Land | 1201 × 1201 | 3601 × 3601 |
+|-|-|-|
+| Hills | 0.4 to 0.5 s | 4 to 5 s |
+| Hills with scattered gaps | 0.6 to 0.9 s | 8 to 11 s |
+| Open sea | 0.5 to 1.7 s | 13 to 15 s |
+| One even slope, where little can be skipped | 2 to 7 s | 60 s |
+
+At worst, the time grows with the number of cells times the grid's longer side.
+
+## What's proved
+
+src/geometry.stet defines the mesh and what blocks a line. In those terms, for `sight` and for every
+cell of a `view`:
+
+- A cell is hidden exactly when it has a height and known ground rises above its sight line.
+  Otherwise it's unknown if it has no height or the line crosses missing data, and visible if not.
+- Raising the eye leaves every visible cell visible.
+- Raising a hidden target by its extra height clears all known ground. With one unit less, ground
+  within a cell of the reported ridge still blocks it. `crosses_gap` is right too.
+
+For `horizon` and the skyline, along the ray that was chosen for the bearing:
+
+- No known ground looks higher than the crest, which is within a cell of the reported ridge.
+- The answer is `unknown` exactly when there's no known ground. Otherwise it's `at_least` exactly when
+  there's a gap.
+
+These three calls fail only on bad input. No arithmetic in the package overflows, and no index is out
+of range.
+
+## What's only tested
+
+- All that uses floats: spacing the bearings, choosing a ray for one, and a crest's distance and
+  elevation. That the ray is in range is checked at run time.
+- Which of the two cells beside a crossing is named as the ridge, and which of two equally steep
+  ridges is, including that `view` and `sight` name the same one.
+- Building a grid from rows, and which grids are refused.
+- That the definitions themselves are right. Tests compare sight lines and horizons with separate
+  slow models on random land, and with the textbook distance and dip of the sea's horizon.
