@@ -70,7 +70,6 @@ proof fn everything_sinks_alike(low: Scene, high: Scene, ray: Ray, axis: Axis, s
     lift,
   )
   prove sinks(ground(low, ray, axis, step), ground(high, ray, axis, step), lift * steps(ray, axis))
-  mul_monotonic(step, steps(ray, axis), lift)
 }
 
 spec fn sinks(before: Int?, after: Int?, amount: Int) -> Bool {
@@ -151,11 +150,6 @@ proof fn ground_is_unmoved(before: Scene, after: Scene, ray: Ray, axis: Axis, st
   require differs_only_at(before.grid, after.grid, before.cell_at(ray.east, ray.south))
 
   claim ground(after, ray, axis, step) == ground(before, ray, axis, step)
-
-  side = step * ray.drift(axis) / steps(ray, axis)
-  prove every near in side..=side + 1 {
-    level_beside(after, ray, axis, step, near) == level_beside(before, ray, axis, step, near)
-  }
 }
 
 proof fn more_lift_never_blocks(scene: Scene, ray: Ray, less: Int, more: Int) {
@@ -166,8 +160,6 @@ proof fn more_lift_never_blocks(scene: Scene, ray: Ray, less: Int, more: Int) {
       every step in 1..steps(ray, axis) {
         blocks(scene, ray, axis, step, less) or not blocks(scene, ray, axis, step, more)
       }
-    } by {
-      mul_monotonic(less, more, unit(scene) * step)
     }
   }
 }

@@ -171,9 +171,6 @@ fn Profile.scan(edit self, scene: Scene, ray: Ray, axis: Axis) {
   }
 
   for step in 1..ray.reach(scene, axis) {
-    invariant @improves_on(old self, scene, ray)
-    invariant every done in 1..step { @covers(scene, ray, axis, done) }
-
     proof reach_is_the_edge(scene, ray, axis, step)
     @add(scene, ray, axis, step)
   }

@@ -8,7 +8,7 @@ part proofs/wedges
 
 import parallel
 import ./frame { Axis, Frame, Step }
-import ./geometry { ground, is_over_grid, level_at, level_beside, steps }
+import ./geometry { ground, is_over_grid, level_at, steps }
 import ./ray { Crossing, Profile, Ray }
 import ./scene { Level, Scene, lowest_level }
 
@@ -80,7 +80,6 @@ fn survey(scene: Scene, sector: Sector) -> Wedge {
   for step in 1..sector.frame.room(scene).ahead {
     invariant runs.size == step - 1 and peaks.size == step - 1 and 1 <= peak <= step
     invariant every at, run in runs { run.bounds(scene, sector, at + 1) }
-    invariant every at, earlier in peaks { 1 <= earlier <= at + 1 }
 
     var run = survey_step(scene, sector, step)
     if run.ceiling >= peak_ceiling { (peak, peak_ceiling) = (step, run.ceiling) }
@@ -90,7 +89,6 @@ fn survey(scene: Scene, sector: Sector) -> Wedge {
 
       nearer = runs[run.start - 2]
       if run.start - nearer.start != step + 1 - run.start { break }
-      proof joined_run_bounds(scene, sector, nearer, run, step)
       run = nearer.joined(run)
     }
 
@@ -171,6 +169,7 @@ fn Wedges.scan(self, edit profile: Profile, ray: Ray, axis: Axis) {
   proof stays_over_grid(@scene, ray, axis, peak)
   profile.add(@scene, ray, axis, peak)
   while step >= 1 {
+    // The profile never loses what it has found, and accounts for all the steps beyond this one.
     invariant 0 <= step < steps(ray, axis) and profile.improves_on(old profile, @scene, ray)
     invariant every done in step + 1..steps(ray, axis) { profile.covers(@scene, ray, axis, done) }
     decreases step
@@ -183,7 +182,6 @@ fn Wedges.scan(self, edit profile: Profile, ray: Ray, axis: Axis) {
 
       step = run.start - 1
     } else {
-      proof stays_over_grid(@scene, ray, axis, step)
       profile.add(@scene, ray, axis, step)
       step -= 1
     }

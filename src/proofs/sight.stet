@@ -14,7 +14,6 @@ proof fn steepest_decides(scene: Scene, ray: Ray, profile: Profile, lift: Int) {
       prove every axis: Axis {
         every step in 1..steps(ray, axis) { not blocks(scene, ray, axis, step, lift) }
       } by {
-        prove profile.covers(scene, ray, axis, step)
         if ground(scene, ray, axis, step) is some(rise) {
           gentler_slope_is_lower(rise, step, steepest.rise, steepest.step, top)
         }

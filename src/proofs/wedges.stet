@@ -33,30 +33,6 @@ spec fn Wedge.bounds(self, scene: Scene, sector: Sector) -> Bool {
     and every at, peak in @peaks { 1 <= peak <= at + 1 }
 }
 
-proof fn joined_run_bounds(scene: Scene, sector: Sector, nearer: Run, farther: Run, end: Step) {
-  require nearer.bounds(scene, sector, farther.start - 1), farther.bounds(scene, sector, end)
-
-  claim nearer.joined(farther).bounds(scene, sector, end)
-
-  whole = nearer.joined(farther)
-  prove every step in whole.start..=end { whole.bounds_step(scene, sector, step) } by {
-    looser_run_bounds(
-      scene,
-      sector,
-      if step < farther.start { nearer } else { farther },
-      whole,
-      step,
-    )
-  }
-}
-
-proof fn looser_run_bounds(scene: Scene, sector: Sector, tight: Run, loose: Run, step: Step) {
-  require tight.bounds_step(scene, sector, step)
-  require tight.ceiling <= loose.ceiling, loose.has_gap or not tight.has_gap
-
-  claim loose.bounds_step(scene, sector, step)
-}
-
 // A ray that ends in the grid never leaves it.
 proof fn stays_over_grid(scene: Scene, ray: Ray, axis: Axis, step: Step) {
   require scene.grid.has(scene.cell_at(ray.east, ray.south)), step <= steps(ray, axis)
@@ -82,13 +58,9 @@ proof fn ray_touches_only_its_sector(
   first = sector.first_side(step)
   rest = sector.count - sector.index
   mul_monotonic(first * rest, step * sector.index, span)
-  mul_monotonic(sector.index * span, drift * rest, step)
-  prove first * span <= step * drift
   if rest > 1 {
     last = (step * (sector.index + 1)).ceil_div(rest - 1)
     mul_monotonic(step * (sector.index + 1), last * (rest - 1), span)
-    mul_monotonic(drift * (rest - 1), (sector.index + 1) * span, step)
-    prove step * drift <= last * span
   }
 }
 
@@ -109,12 +81,7 @@ proof fn run_bounds_ground(scene: Scene, sector: Sector, ray: Ray, run: Run, ste
   prove aside / span <= sector.last_side(scene, step)
   before = level_in(scene, sector.frame, step, aside / span)
   after = level_in(scene, sector.frame, step, aside / span + 1)
-  prove before == level_beside(scene, ray, axis, step, aside / span)
-  prove after == level_beside(scene, ray, axis, step, aside / span + 1)
-  prove run.bounds_level(before, step)
   if aside % span != 0 {
-    prove aside / span < sector.last_side(scene, step)
-    prove run.bounds_level(after, step)
     if after is some(level) { mul_monotonic(level, run.ceiling * step, aside % span) }
   }
 
@@ -143,6 +110,5 @@ proof fn skipping_is_safe(
   if profile.steepest is some(steepest)
       and ground(scene, ray, sector.frame.axis, step) is some(rise) {
     mul_monotonic(rise, run.ceiling * step * span, steepest.step)
-    mul_monotonic(run.ceiling * span * steepest.step, steepest.rise, step)
   }
 }
