@@ -155,6 +155,7 @@ pub fn Wedges.profile(self, ray: Ray) -> Profile {
 fn Wedges.scan(self, edit profile: Profile, ray: Ray, axis: Axis) {
   proved require @scene.grid.has(@scene.cell_at(ray.east, ray.south)), profile.is_sound(@scene, ray)
 
+  claim terminates
   claim profile.improves_on(old profile, @scene, ray)
   claim every step in 1..steps(ray, axis) { profile.covers(@scene, ray, axis, step) }
 
