@@ -51,6 +51,27 @@ test "from 100 meters up, the sea is visible for 35.7 km" {
   expect sight(sea, at_corner(100), cell(713, 0)) == :visible
 }
 
+// The tables give 3.57 km times the square root of the height with no air, 3.86 for light and 4.12
+// for radio. Their last digit is worth 100 meters here.
+test "the air bends light past the sea's horizon, and radio farther still" {
+  (planet_radius, range) = each(
+    (viewshed.earth_radius_meters, 35_700),
+    (viewshed.optical_earth_radius_meters, 38_600),
+    (viewshed.radio_earth_radius_meters, 41_200),
+  )
+
+  sea = Grid.new(1000, List.filled(1000, 0), Spacing.square(50))
+  observer = Observer { ..at_corner(100), planet_radius }
+  expect sight(sea, observer, cell(range / 50 - 1, 0)) == :visible
+  expect sight(sea, observer, cell(range / 50 + 1, 0)) is :hidden(_)
+}
+
+test "the radii are the Earth's mean radius, and 7/6 and 4/3 of it" {
+  expect viewshed.earth_radius_meters == 6_371_000
+  expect viewshed.optical_earth_radius_meters == 7_432_833
+  expect viewshed.radio_earth_radius_meters == 8_494_666
+}
+
 test "raising the eye never hides a visible cell" (seed: u32, lift: u8) {
   (grid, observer) = random_world(seed, 9)
   higher = Observer { ..observer, eye_height: observer.eye_height + lift }
