@@ -1,5 +1,7 @@
 // The land: a rectangle of heights, some of which may be missing.
 
+part proofs/grid
+
 // These limits let slopes be compared exactly in 128 bits.
 pub const max_side = 1_000_000
 pub const max_spacing = 1_000_000_000
@@ -38,9 +40,21 @@ pub type Grid {
   heights: List<i32?>,
 } where heights.size == columns * rows and spacing.is_valid()
 
+// The limits that README.md promises. They're written out so that they don't follow the constants.
+spec fn is_within_limits(columns: Int, rows: Int, spacing: Spacing) -> Bool {
+  1 <= columns <= 1_000_000
+    and 1 <= rows <= 1_000_000
+    and 1 <= spacing.east_west <= 1_000_000_000
+    and 1 <= spacing.north_south <= 1_000_000_000
+}
+
 // Makes a grid from heights that are listed row by row, from the northwest corner. A height of
 // none is missing data.
 pub fn Grid.new(columns: Int, take heights: List<i32?>, spacing: Spacing) -> Grid fails GridError {
+  spec size = old heights.size
+
+  claim succeeds
+    == (columns >= 1 and size % columns == 0 and is_within_limits(columns, size / columns, spacing))
   claim if succeeds {
     result.columns == columns and result.heights == old heights and result.spacing == spacing
   }
@@ -55,8 +69,23 @@ pub fn Grid.new(columns: Int, take heights: List<i32?>, spacing: Spacing) -> Gri
 
 // Makes a grid from its rows, with the northernmost first.
 pub fn Grid.from_rows(rows: [List<i32?>], spacing: Spacing) -> Grid fails GridError {
+  spec columns = rows.first()?.size else 0
+
+  claim succeeds
+    == (is_within_limits(columns, rows.size, spacing) and every row in rows { row.size == columns })
+  claim if succeeds {
+    result.columns == columns and result.rows == rows.size and result.spacing == spacing
+  }
+
+  claim if succeeds {
+    every row, heights in rows {
+      every column, height in heights { result.height_at(column, row) == height }
+    }
+  }
+
   first = rows.first() else fail :empty
   if rows.any(row => row.size != first.size) { fail :uneven_rows }
+  proof rows_lie_end_to_end(rows, first.size)
   Grid.new(first.size, rows.flat_map(row => row), spacing)
 }
 

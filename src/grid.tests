@@ -19,8 +19,16 @@ test "a grid has to be a rectangle with something in it" {
   expect Grid.from_rows([], unit) fails :empty
   expect Grid.from_rows([[]], unit) fails :empty
   expect Grid.new(each(0, -1), [1], unit) fails :empty
+  expect Grid.new(1, [], unit) fails :empty
   expect Grid.new(2, [1, 2, 3], unit) fails :uneven_rows
   expect Grid.from_rows([[1, 2], [3], [4, 5, 6]], unit) fails :uneven_rows
+}
+
+test "a grid may be as long and as coarse as the limits" {
+  (columns, rows) = each((1_000_000, 1), (1, 1_000_000))
+  grid = Grid.new(columns, List.filled(1_000_000, 7), Spacing.square(1_000_000_000))
+  expect grid.columns == columns and grid.rows == rows
+  expect grid.height(Cell { column: columns - 1, row: rows - 1 }) == 7
 }
 
 test "sizes beyond the limits are refused" {
