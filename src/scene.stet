@@ -54,11 +54,12 @@ pub type Scene {
     and @eye_altitude == ground + @observer.eye_height
   claim @levels_per_unit == 2 * (@observer.planet_radius else max_radius)
 
+// The limits that README.md promises are written out, so that they don't follow the constants.
 pub spec fn can_observe(grid: Grid, observer: Observer) -> Bool {
   grid.height(observer.viewpoint) is not none
-    and 0 <= observer.eye_height <= max_eye_height
+    and 0 <= observer.eye_height <= 100_000_000_000
     and if observer.planet_radius is some(radius) {
-      1 <= radius <= max_radius
+      1 <= radius <= 100_000_000_000
         and (grid.columns - 1) * grid.spacing.east_west <= 7 * radius
         and (grid.rows - 1) * grid.spacing.north_south <= 7 * radius
     } else {

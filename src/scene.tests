@@ -43,3 +43,13 @@ test "a radius that can't be right is refused" {
   observer.planet_radius = 5
   expect Scene.new(grid, observer) fails :grid_larger_than_planet
 }
+
+test "a grid may be seven radii long either way, and no longer" {
+  (east_west, north_south) = each((1, 0), (0, 1))
+  observer = Observer { viewpoint: corner, eye_height: 0, planet_radius: 10 }
+  fitting = Grid.new(2, [0, 0, 0, 0], Spacing.square(70))
+  expect Scene.new(fitting, observer) succeeds
+  spacing = Spacing { east_west: 70 + east_west, north_south: 70 + north_south }
+  too_long = Grid.new(2, [0, 0, 0, 0], spacing)
+  expect Scene.new(too_long, observer) fails :grid_larger_than_planet
+}
