@@ -27,7 +27,8 @@
 - Ground between a known cell and a missing one is missing, however high the known one is. A line
   through a cell's exact center depends on that cell alone.
 - A ridge between two cells is named as the higher one, or at equal heights the one closer to the
-  line. Of two ridges that look equally high, the farther is reported.
+  line. If the line is midway between them, it's the one nearer the eye.
+- Of two ridges or crests that look equally high, the farther is reported.
 - The skyline samples its bearings, so a thin peak can fall between two of them. A bearing is
   followed to about a millionth of a cell for each cell of distance.
 - With curvature, a grid whose side is longer than seven radii is refused, since it would wrap

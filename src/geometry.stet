@@ -72,12 +72,49 @@ pub spec fn is_blocked(scene: Scene, ray: Ray, lift: Int) -> Bool {
   }
 }
 
-// Whether the ray, at `step`, is less than one cell from the center of `cell`.
-pub spec fn passes(scene: Scene, ray: Ray, axis: Axis, step: Int, cell: Cell) -> Bool {
+// How many cells the ray is from the center of `cell` at `step`, times the ray's number of steps.
+pub spec fn miss(scene: Scene, ray: Ray, axis: Axis, step: Int, cell: Cell) -> Int {
   count = steps(ray, axis)
   x = (cell.column - scene.observer.viewpoint.column) * count - ray.east * step
   y = (cell.row - scene.observer.viewpoint.row) * count - ray.south * step
-  x.abs() + y.abs() < count
+  x.abs() + y.abs()
+}
+
+// Whether the ray, at `step`, is less than one cell from the center of `cell`.
+pub spec fn passes(scene: Scene, ray: Ray, axis: Axis, step: Int, cell: Cell) -> Bool {
+  miss(scene, ray, axis, step, cell) < steps(ray, axis)
+}
+
+// Whether the ground at `step` goes by the name of `cell`, of those that the ray passes there.
+pub spec fn is_named(scene: Scene, ray: Ray, axis: Axis, step: Int, cell: Cell) -> Bool {
+  passes(scene, ray, axis, step, cell) and every other: Cell {
+    if other != cell and passes(scene, ray, axis, step, other) {
+      is_better_name(scene, ray, axis, step, cell, other)
+    }
+  }
+}
+
+// The higher cell is preferred, then the one closer to the ray, and then the one nearer the eye.
+pub spec fn is_better_name(
+  scene: Scene,
+  ray: Ray,
+  axis: Axis,
+  step: Int,
+  a: Cell,
+  b: Cell,
+) -> Bool {
+  a_height = scene.grid.height_at(a.column, a.row) else return false
+  b_height = scene.grid.height_at(b.column, b.row) else return false
+  if a_height != b_height { return a_height > b_height }
+  a_miss = miss(scene, ray, axis, step, a)
+  b_miss = miss(scene, ray, axis, step, b)
+  if a_miss != b_miss { return a_miss < b_miss }
+  cells_away(scene, a) < cells_away(scene, b)
+}
+
+spec fn cells_away(scene: Scene, cell: Cell) -> Int {
+  viewpoint = scene.observer.viewpoint
+  (cell.column - viewpoint.column).abs() + (cell.row - viewpoint.row).abs()
 }
 
 // Whether the ground at `step` is known, and no known ground under the ray looks higher.

@@ -6,7 +6,9 @@
 part proofs/ray
 
 import ./frame { Axis, Frame, Room, Step }
-import ./geometry { ground, is_over_grid, level_beside, meets_gap, passes, steps }
+import ./geometry {
+  ground, is_better_name, is_named, is_over_grid, level_beside, meets_gap, miss, passes, steps,
+}
 import ./grid { Cell }
 import ./scene { Offset, Scene }
 
@@ -84,8 +86,9 @@ pub fn Ray.is_beyond(self, axis: Axis, step: Step, crossing: Crossing) -> Bool {
 pub fn Ray.ridge(self, scene: Scene, crossing: Crossing) -> Cell {
   proved require crossing.is_under(scene, self)
 
-  claim passes(scene, self, crossing.axis, crossing.step, result)
+  claim is_named(scene, self, crossing.axis, crossing.step, result)
 
+  proof passes_only_its_straddle(scene, self, crossing.axis, crossing.step)
   Straddle { before, after, weight } = @straddle(scene, crossing.axis, crossing.step)
   before_height = scene.grid.height(before) else panic("a crossing is on known ground")
   after_height = scene.grid.height(after) else panic("a crossing is on known ground")

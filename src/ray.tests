@@ -39,3 +39,11 @@ test "a ridge is the higher cell beside the crossing, or else the closer" {
   ray = Ray { east: 3, south: 1 }
   expect ray.ridge(scene, try ray.crossing(scene, :columns, 1)) == Cell { column: 1, row }
 }
+
+test "of two equally high cells, the closer to the line is named, or midway the nearer to the eye" {
+  grid = land([[0, 5, 5, 5, 0], [0, 5, 5, 5, 0]])
+  scene = Scene.new(grid, at_corner)
+  ray = Ray { east: 4, south: 1 }
+  (column, row) = each((1, 0), (2, 0), (3, 1))
+  expect ray.ridge(scene, try ray.crossing(scene, :columns, column)) == Cell { column, row }
+}
