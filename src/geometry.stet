@@ -95,14 +95,7 @@ pub spec fn is_named(scene: Scene, ray: Ray, axis: Axis, step: Int, cell: Cell) 
 }
 
 // The higher cell is preferred, then the one closer to the ray, and then the one nearer the eye.
-pub spec fn is_better_name(
-  scene: Scene,
-  ray: Ray,
-  axis: Axis,
-  step: Int,
-  a: Cell,
-  b: Cell,
-) -> Bool {
+spec fn is_better_name(scene: Scene, ray: Ray, axis: Axis, step: Int, a: Cell, b: Cell) -> Bool {
   a_height = scene.grid.height_at(a.column, a.row) else return false
   b_height = scene.grid.height_at(b.column, b.row) else return false
   if a_height != b_height { return a_height > b_height }
@@ -117,13 +110,22 @@ spec fn cells_away(scene: Scene, cell: Cell) -> Int {
   (cell.column - viewpoint.column).abs() + (cell.row - viewpoint.row).abs()
 }
 
-// Whether the ground at `step` is known, and no known ground under the ray looks higher.
+// Whether the ground at `step` is known, no known ground under the ray looks higher, and none
+// that's farther away looks as high.
 pub spec fn looks_highest(scene: Scene, ray: Ray, axis: Axis, step: Int) -> Bool {
   ground(scene, ray, axis, step) is some(crest) and every other: Axis {
     every at in 1..steps(ray, other) {
-      if ground(scene, ray, other, at) is some(rise) { rise * step <= crest * at }
+      if ground(scene, ray, other, at) is some(rise) {
+        rise * step < crest * at
+          or (rise * step == crest * at and at * steps(ray, axis) <= step * steps(ray, other))
+      }
     }
   }
+}
+
+// Whether `cell` names the ground at `step`, and that's the ground to report for the whole ray.
+pub spec fn is_ridge(scene: Scene, ray: Ray, axis: Axis, step: Int, cell: Cell) -> Bool {
+  looks_highest(scene, ray, axis, step) and is_named(scene, ray, axis, step, cell)
 }
 
 pub spec fn meets_ground(scene: Scene, ray: Ray) -> Bool {

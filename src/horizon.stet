@@ -1,7 +1,7 @@
 // Where the land meets the sky.
 
 import ./frame { Axis }
-import ./geometry { ground, looks_highest, meets_gap, meets_ground, passes, steps }
+import ./geometry { ground, is_ridge, meets_gap, meets_ground, steps }
 import ./grid { Cell, Spacing, max_side }
 import ./ray { Crossing, Ray }
 import ./scene { Offset, Scene }
@@ -28,9 +28,7 @@ pub spec fn is_horizon(horizon: Horizon, scene: Scene, ray: Ray) -> Bool {
 
 spec fn is_crest(crest: Crest, scene: Scene, ray: Ray) -> Bool {
   any axis: Axis {
-    any step in 1..steps(ray, axis) {
-      looks_highest(scene, ray, axis, step) and passes(scene, ray, axis, step, crest.ridge)
-    }
+    any step in 1..steps(ray, axis) { is_ridge(scene, ray, axis, step, crest.ridge) }
   }
 }
 

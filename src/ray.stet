@@ -6,9 +6,7 @@
 part proofs/ray
 
 import ./frame { Axis, Frame, Room, Step }
-import ./geometry {
-  ground, is_better_name, is_named, is_over_grid, level_beside, meets_gap, miss, passes, steps,
-}
+import ./geometry { ground, is_named, is_over_grid, level_beside, meets_gap, miss, passes, steps }
 import ./grid { Cell }
 import ./scene { Offset, Scene }
 
@@ -108,10 +106,13 @@ pub spec fn Profile.is_sound(self, scene: Scene, ray: Ray) -> Bool {
     and if @steepest is some(steepest) { steepest.is_under(scene, ray) } else { true }
 }
 
-// Whether the ground at a step is no steeper than the profile says, or is a gap that it reports.
+// Whether the ground at a step doesn't outrank the profile's steepest, or is a gap that it reports.
 pub spec fn Profile.covers(self, scene: Scene, ray: Ray, axis: Axis, step: Int) -> Bool {
   if ground(scene, ray, axis, step) is some(rise) {
-    @steepest is some(steepest) and rise * steepest.step <= steepest.rise * step
+    steepest = @steepest else return false
+    rise * steepest.step < steepest.rise * step
+      or (rise * steepest.step == steepest.rise * step
+        and step * steps(ray, steepest.axis) <= steepest.step * steps(ray, axis))
   } else {
     @crosses_gap or not is_over_grid(scene, ray, axis, step)
   }

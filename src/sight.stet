@@ -1,7 +1,7 @@
 // What an observer can tell of one cell.
 
 import ./geometry {
-  blocks, ground, is_blocked, level_at, level_beside, meets_gap, passes, steps, unit,
+  blocks, ground, is_blocked, is_ridge, level_at, level_beside, meets_gap, steps, unit,
 }
 import ./grid { Cell }
 import ./ray { Profile, Ray }
@@ -42,7 +42,7 @@ spec fn is_obstruction(obstruction: Obstruction, scene: Scene, ray: Ray) -> Bool
     and crosses_gap == meets_gap(scene, ray)
     and any axis: Axis {
       any step in 1..steps(ray, axis) {
-        blocks(scene, ray, axis, step, extra_height - 1) and passes(scene, ray, axis, step, ridge)
+        blocks(scene, ray, axis, step, extra_height - 1) and is_ridge(scene, ray, axis, step, ridge)
       }
     }
 }

@@ -22,6 +22,18 @@ test "of several ridges, the one that looks highest is reported" {
   expect sight(land([[0, 1, 6, 7, 0]]), at_corner(0), cell(4, 0)) == hidden(cell(2, 0), 12)
 }
 
+// The line crosses column 1, then row 1, then column 2. The first two of those tie in one grid, and
+// the last two in the other.
+test "of a row and a column that look equally high, the farther is reported" {
+  (grid, ridge) = each(
+    (land([[0, 4, 0, 0], [0, 4, 8, 0], [0, 0, 0, 0]]), cell(2, 1)),
+    (land([[0, 0, 0, 0], [0, 5, 7, 0], [0, 0, 10, 0]]), cell(2, 2)),
+  )
+
+  expect sight(grid, at_corner(0), cell(3, 2)) == hidden(ridge, 12)
+  expect viewshed.view(grid, at_corner(0)).at(cell(3, 2)) == hidden(ridge, 12)
+}
+
 test "a line between two cells meets the ground between their heights" {
   expect sight(land([[0, 0, 0], [0, 10, 0]]), at_corner(0), cell(2, 1)) == hidden(cell(1, 1), 10)
 }

@@ -110,5 +110,11 @@ proof fn skipping_is_safe(
   if profile.steepest is some(steepest)
       and ground(scene, ray, sector.frame.axis, step) is some(rise) {
     mul_monotonic(rise, run.ceiling * step * span, steepest.step)
+    bound = run.ceiling * span * steepest.step
+    if bound < steepest.rise {
+      mul_monotonic(bound + 1, steepest.rise, step)
+    } else {
+      mul_monotonic(step, end, steps(ray, steepest.axis))
+    }
   }
 }
