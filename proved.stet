@@ -2,12 +2,121 @@
 
 import ./src/frame { Axis }
 import ./src/geometry {
-  blocks, ground, is_blocked, is_over_grid, level_at, level_beside, meets_gap, steps, unit,
+  blocks, ground, is_blocked, is_over_grid, is_ridge, level_at, level_beside, meets_gap, miss,
+  passes, is_better_name, steps, unit,
 }
 import ./src/ray { Ray }
 import ./src/scene { Scene, can_observe }
-import ./src/sight { ray_to }
+import ./src/sight { Obstruction, is_obstruction, ray_to }
 import ./viewshed { Cell, Grid, Observer }
+
+// The ridge is the same too, although `view` meets the ground in another order and skips most of
+// it.
+pub proof fn view_agrees_with_sight(
+  grid: Grid,
+  observer: Observer,
+  bearing_count: Int,
+  cell: Cell,
+) {
+  claim if viewshed.view(grid, observer, bearing_count) returns view {
+    view.at(cell) == viewshed.sight(grid, observer, cell)
+  }
+
+  if viewshed.view(grid, observer, bearing_count) returns view
+      and view.at(cell) is :hidden(in_view)
+      and viewshed.sight(grid, observer, cell) returns :hidden(alone) {
+    scene = Scene.new(grid, observer)
+    obstruction_is_unique(scene, ray_to(scene, cell), in_view, alone)
+  }
+}
+
+proof fn obstruction_is_unique(scene: Scene, ray: Ray, a: Obstruction, b: Obstruction) {
+  require is_obstruction(a, scene, ray), is_obstruction(b, scene, ray)
+
+  claim a == b
+
+  more_lift_never_blocks(scene, ray, a.extra_height, b.extra_height - 1)
+  more_lift_never_blocks(scene, ray, b.extra_height, a.extra_height - 1)
+  prove every axis: Axis {
+    every step in 1..steps(ray, axis) {
+      every other: Axis {
+        every at in 1..steps(ray, other) {
+          if is_ridge(scene, ray, axis, step, a.ridge)
+              and is_ridge(scene, ray, other, at, b.ridge) {
+            a.ridge == b.ridge
+          }
+        }
+      }
+    }
+  } by {
+    ridge_is_unique(scene, ray, axis, step, a.ridge, other, at, b.ridge)
+  }
+}
+
+// Two crossings that both look highest are at one place, where the same cells compete for its name.
+proof fn ridge_is_unique(
+  scene: Scene,
+  ray: Ray,
+  a_axis: Axis,
+  a_step: Int,
+  a: Cell,
+  b_axis: Axis,
+  b_step: Int,
+  b: Cell,
+) {
+  require 1 <= a_step < steps(ray, a_axis), is_ridge(scene, ray, a_axis, a_step, a)
+  require 1 <= b_step < steps(ray, b_axis), is_ridge(scene, ray, b_axis, b_step, b)
+
+  claim a == b
+
+  prove a_step * steps(ray, b_axis) == b_step * steps(ray, a_axis)
+
+  misses_alike(scene, ray, a_axis, a_step, b_axis, b_step, a)
+  misses_alike(scene, ray, a_axis, a_step, b_axis, b_step, b)
+  prove passes(scene, ray, a_axis, a_step, b) and passes(scene, ray, b_axis, b_step, a)
+  prove (miss(scene, ray, a_axis, a_step, a) - miss(scene, ray, a_axis, a_step, b)).sign()
+    == (miss(scene, ray, b_axis, b_step, a) - miss(scene, ray, b_axis, b_step, b)).sign()
+  prove not (is_better_name(scene, ray, a_axis, a_step, a, b)
+    and is_better_name(scene, ray, b_axis, b_step, b, a))
+}
+
+proof fn misses_alike(
+  scene: Scene,
+  ray: Ray,
+  axis: Axis,
+  step: Int,
+  other: Axis,
+  at: Int,
+  cell: Cell,
+) {
+  require step * steps(ray, other) == at * steps(ray, axis)
+
+  claim miss(scene, ray, axis, step, cell) * steps(ray, other)
+    == miss(scene, ray, other, at, cell) * steps(ray, axis)
+
+  count = steps(ray, axis)
+  other_count = steps(ray, other)
+  x = cell.column - scene.observer.viewpoint.column
+  y = cell.row - scene.observer.viewpoint.row
+  sizes_scale_alike(
+    x * count - ray.east * step,
+    other_count,
+    x * other_count - ray.east * at,
+    count,
+  )
+  sizes_scale_alike(
+    y * count - ray.south * step,
+    other_count,
+    y * other_count - ray.south * at,
+    count,
+  )
+}
+
+proof fn sizes_scale_alike(a: Int, a_scale: Int, b: Int, b_scale: Int) {
+  require a_scale >= 0, b_scale >= 0, a * a_scale == b * b_scale
+
+  claim a.abs() * a_scale == b.abs() * b_scale
+}
 
 pub proof fn raising_the_eye_hides_nothing(grid: Grid, low: Observer, high: Observer, cell: Cell) {
   require can_observe(grid, low), can_observe(grid, high), is_raised(low, high)

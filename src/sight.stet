@@ -35,7 +35,7 @@ pub spec fn is_sight_along(sight: Sight, scene: Scene, ray: Ray) -> Bool {
 }
 
 // The extra height clears all known ground, and with one unit less the ridge is still in the way.
-spec fn is_obstruction(obstruction: Obstruction, scene: Scene, ray: Ray) -> Bool {
+pub spec fn is_obstruction(obstruction: Obstruction, scene: Scene, ray: Ray) -> Bool {
   Obstruction { ridge, extra_height, crosses_gap } = obstruction
   extra_height >= 1
     and not is_blocked(scene, ray, extra_height)
