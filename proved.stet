@@ -7,7 +7,7 @@ import ./src/geometry {
 }
 import ./src/ray { Ray }
 import ./src/scene { Scene, can_observe }
-import ./src/sight { Obstruction, is_obstruction, ray_to }
+import ./src/sight { Obstruction, Sight, is_obstruction, ray_to }
 import ./viewshed { Cell, Grid, Observer }
 
 // The ridge is the same too, although `view` meets the ground in another order and skips most of
@@ -118,7 +118,14 @@ proof fn sizes_scale_alike(a: Int, a_scale: Int, b: Int, b_scale: Int) {
   claim a.abs() * a_scale == b.abs() * b_scale
 }
 
-pub proof fn raising_the_eye_hides_nothing(grid: Grid, low: Observer, high: Observer, cell: Cell) {
+pub proof fn raising_the_eye_hides_nothing(
+  grid: Grid,
+  low: Observer,
+  high: Observer,
+  cell: Cell,
+  bearings_before: Int,
+  bearings_after: Int,
+) {
   require can_observe(grid, low), can_observe(grid, high), is_raised(low, high)
 
   claim if viewshed.sight(grid, low, cell) returns :visible
@@ -126,7 +133,8 @@ pub proof fn raising_the_eye_hides_nothing(grid: Grid, low: Observer, high: Obse
     after is :visible
   }
 
-  claim if viewshed.view(grid, low) returns before and viewshed.view(grid, high) returns after {
+  claim if viewshed.view(grid, low, bearings_before) returns before
+      and viewshed.view(grid, high, bearings_after) returns after {
     if before.at(cell) is :visible { after.at(cell) is :visible }
   }
 
@@ -192,6 +200,8 @@ pub proof fn extra_height_is_exact(
   observer: Observer,
   target: Cell,
   lift: Size,
+  bearings_before: Int,
+  bearings_after: Int,
 ) {
   require can_observe(grid, observer), can_observe(raised, observer)
   require differs_only_at(grid, raised, target)
@@ -199,19 +209,31 @@ pub proof fn extra_height_is_exact(
 
   claim if viewshed.sight(grid, observer, target) returns :hidden(obstruction)
       and viewshed.sight(raised, observer, target) returns after {
-    match after {
-      :hidden(_) => lift < obstruction.extra_height
-      :unknown => lift >= obstruction.extra_height and obstruction.crosses_gap
-      :visible => lift >= obstruction.extra_height and not obstruction.crosses_gap
-    }
+    is_outcome_of_lift(after, obstruction, lift)
   }
 
+  claim if viewshed.view(grid, observer, bearings_before) returns first
+      and first.at(target) is :hidden(obstruction)
+      and viewshed.view(raised, observer, bearings_after) returns second {
+    is_outcome_of_lift(second.at(target), obstruction, lift)
+  }
+
+  view_agrees_with_sight(grid, observer, bearings_before, target)
+  view_agrees_with_sight(raised, observer, bearings_after, target)
   before = Scene.new(grid, observer)
   ray = ray_to(before, target)
   if viewshed.sight(grid, observer, target) returns :hidden(obstruction) {
     only_the_target_moves(before, Scene.new(raised, observer), ray, lift)
     more_lift_never_blocks(before, ray, obstruction.extra_height, lift)
     more_lift_never_blocks(before, ray, lift, obstruction.extra_height - 1)
+  }
+}
+
+spec fn is_outcome_of_lift(after: Sight, obstruction: Obstruction, lift: Int) -> Bool {
+  match after {
+    :hidden(_) => lift < obstruction.extra_height
+    :unknown => lift >= obstruction.extra_height and obstruction.crosses_gap
+    :visible => lift >= obstruction.extra_height and not obstruction.crosses_gap
   }
 }
 

@@ -1,7 +1,7 @@
 // All that an observer sees: every cell, and the skyline.
 
 import parallel
-import ./grid { Cell, Side }
+import ./grid { Cell, Grid, Side }
 import ./horizon { Horizon, is_horizon, look_along, ray_toward }
 import ./scene { Scene }
 import ./sight { Sight, is_sight_at, judge, ray_to }
@@ -10,10 +10,15 @@ import ./wedges { Wedges }
 pub data SkylinePoint { bearing_degrees: F64, horizon: Horizon }
 
 pub spec fn is_skyline(skyline: [SkylinePoint], scene: Scene) -> Bool {
-  every point in skyline {
+  every at, point in skyline {
     point.bearing_degrees.is_finite()
+      and is_share_of_turn(point.bearing_degrees, at, skyline.size)
       and is_horizon(point.horizon, scene, ray_toward(point.bearing_degrees, scene.grid.spacing))
   }
+}
+
+spec fn is_share_of_turn(degrees: F64, part: Int, whole: Int) -> Bool {
+  (degrees / 360.0 - F64(part) / F64(whole)).abs() <= 1e-14
 }
 
 pub type View {
@@ -31,7 +36,15 @@ pub fn View.at(self, cell: Cell) -> Sight {
   @sights[cell.row * @columns + cell.column]
 }
 
+// Whether a caller who reads `sights` by the grid's own rows finds what `at` would say.
+pub spec fn View.is_laid_out_like(self, grid: Grid) -> Bool {
+  @columns == grid.columns and @rows == grid.rows and every cell: Cell {
+    if grid.has(cell) { @sights[cell.row * grid.columns + cell.column] == @at(cell) }
+  }
+}
+
 pub fn look_around(scene: Scene, bearing_count: Size) -> View {
+  claim result.is_laid_out_like(scene.grid)
   claim every cell: Cell { is_sight_at(result.at(cell), scene, cell) }
   claim result.skyline.size == bearing_count and is_skyline(result.skyline, scene)
 
