@@ -5,7 +5,7 @@ pub module
 must only panic explicitly
 
 import ./src/grid as grids
-import ./src/horizon as horizons { is_horizon, ray_toward }
+import ./src/horizon as horizons { is_horizon }
 import ./src/scene as scenes { Scene, can_observe }
 import ./src/sight as sights { is_sight_at }
 import ./src/view as views
@@ -63,10 +63,10 @@ pub fn sight(grid: Grid, observer: Observer, target: Cell) -> Sight fails ViewEr
 pub fn horizon(grid: Grid, observer: Observer, bearing_degrees: F64) -> Horizon fails ViewError {
   claim succeeds == (can_observe(grid, observer) and bearing_degrees.is_finite())
   claim if succeeds {
-    is_horizon(result, Scene.new(grid, observer), ray_toward(bearing_degrees, grid.spacing))
+    is_horizon(result, Scene.new(grid, observer), bearing_degrees)
   }
 
   scene = Scene.new(grid, observer)
   if not bearing_degrees.is_finite() { fail :bearing_not_finite }
-  horizons.look_along(scene, ray_toward(bearing_degrees, grid.spacing))
+  horizons.look_toward(scene, bearing_degrees)
 }

@@ -14,7 +14,7 @@ pub data Spacing { east_west: Int, north_south: Int }
 
 pub fn Spacing.square(side: Int) -> Spacing { Spacing { east_west: side, north_south: side } }
 
-fn Spacing.is_valid(self) -> Bool {
+internal fn Spacing.is_valid(self) -> Bool {
   1 <= @east_west <= max_spacing and 1 <= @north_south <= max_spacing
 }
 

@@ -1,10 +1,11 @@
 // Where the land meets the sky.
 
+import ./bearing { follows, heading_of, ray_toward }
 import ./frame { Axis }
 import ./geometry { ground, is_ridge, meets_gap, meets_ground, steps }
-import ./grid { Cell, Spacing, max_side }
+import ./grid { Cell }
 import ./ray { Crossing, Ray }
-import ./scene { Offset, Scene }
+import ./scene { Scene }
 
 // The ground that looks highest in one direction. Its distance is along the map, in the grid's
 // unit, and its elevation is negative if it's below the eye.
@@ -18,7 +19,14 @@ pub type Horizon =
   // There's no known ground in this direction.
   | unknown
 
-pub spec fn is_horizon(horizon: Horizon, scene: Scene, ray: Ray) -> Bool {
+pub spec fn is_horizon(horizon: Horizon, scene: Scene, bearing_degrees: F64) -> Bool {
+  if not bearing_degrees.is_finite() { return false }
+  ray = ray_toward(bearing_degrees, scene.grid.spacing)
+  follows(ray, heading_of(bearing_degrees), scene.grid.spacing)
+    and is_horizon_along(horizon, scene, ray)
+}
+
+spec fn is_horizon_along(horizon: Horizon, scene: Scene, ray: Ray) -> Bool {
   match horizon {
     :known(crest) => is_crest(crest, scene, ray) and not meets_gap(scene, ray)
     :at_least(crest) => is_crest(crest, scene, ray) and meets_gap(scene, ray)
@@ -32,24 +40,16 @@ spec fn is_crest(crest: Crest, scene: Scene, ray: Ray) -> Bool {
   }
 }
 
-// Returns a ray that ends beyond any grid. Its direction is right to about a millionth of a cell
-// for each cell that it passes.
-pub fn ray_toward(bearing_degrees: F64, spacing: Spacing) -> Ray {
+pub fn look_toward(scene: Scene, bearing_degrees: F64) -> Horizon {
   require bearing_degrees.is_finite()
 
-  angle = (bearing_degrees % 360.0).to_radians()
-  east = angle.sin() / F64(spacing.east_west)
-  south = -angle.cos() / F64(spacing.north_south)
-  longer = max(east.abs(), south.abs())
-  Ray { east: share_of_max_side(east / longer), south: share_of_max_side(south / longer) }
+  claim is_horizon(result, scene, bearing_degrees)
+
+  look_along(scene, ray_toward(bearing_degrees, scene.grid.spacing))
 }
 
-fn share_of_max_side(share: F64) -> Offset {
-  (share * F64(max_side)).round().to_int(-max_side, max_side) else panic("a share is at most 1")
-}
-
-pub fn look_along(scene: Scene, ray: Ray) -> Horizon {
-  claim is_horizon(result, scene, ray)
+fn look_along(scene: Scene, ray: Ray) -> Horizon {
+  claim is_horizon_along(result, scene, ray)
 
   profile = ray.profile(scene)
   steepest = profile.steepest else return :unknown

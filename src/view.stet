@@ -2,7 +2,7 @@
 
 import parallel
 import ./grid { Cell, Grid, Side }
-import ./horizon { Horizon, is_horizon, look_along, ray_toward }
+import ./horizon { Horizon, is_horizon, look_toward }
 import ./scene { Scene }
 import ./sight { Sight, is_sight_at, judge, ray_to }
 import ./wedges { Wedges }
@@ -11,9 +11,8 @@ pub data SkylinePoint { bearing_degrees: F64, horizon: Horizon }
 
 pub spec fn is_skyline(skyline: [SkylinePoint], scene: Scene) -> Bool {
   every at, point in skyline {
-    point.bearing_degrees.is_finite()
-      and is_share_of_turn(point.bearing_degrees, at, skyline.size)
-      and is_horizon(point.horizon, scene, ray_toward(point.bearing_degrees, scene.grid.spacing))
+    is_share_of_turn(point.bearing_degrees, at, skyline.size)
+      and is_horizon(point.horizon, scene, point.bearing_degrees)
   }
 }
 
@@ -74,7 +73,7 @@ fn trace_skyline(scene: Scene, bearing_count: Size) -> List<SkylinePoint> {
     bearing_degrees = 360.0 * F64(at) / F64(bearing_count)
     prove 0 <= at < bearing_count
     prove F64(bearing_count) >= 1.0
-    horizon = look_along(scene, ray_toward(bearing_degrees, scene.grid.spacing))
+    horizon = look_toward(scene, bearing_degrees)
     SkylinePoint { bearing_degrees, horizon }
   })
 }
