@@ -1,9 +1,9 @@
 // Where the land meets the sky.
 
 import ./bearing { follows, heading_of, ray_toward }
-import ./frame { Axis }
-import ./geometry { ground, is_ridge, meets_gap, meets_ground, steps }
-import ./grid { Cell }
+import ./frame { Axis, Step }
+import ./geometry { ground, is_named, is_ridge, meets_gap, meets_ground, steps, unit }
+import ./grid { Cell, Spacing }
 import ./ray { Crossing, Ray }
 import ./scene { Scene }
 
@@ -36,8 +36,28 @@ spec fn is_horizon_along(horizon: Horizon, scene: Scene, ray: Ray) -> Bool {
 
 spec fn is_crest(crest: Crest, scene: Scene, ray: Ray) -> Bool {
   any axis: Axis {
-    any step in 1..steps(ray, axis) { is_ridge(scene, ray, axis, step, crest.ridge) }
+    any step in 1..steps(ray, axis) {
+      is_ridge(scene, ray, axis, step, crest.ridge)
+        and is_measured_at(crest, scene, ray, axis, step)
+    }
   }
+}
+
+// Whether the crest's distance and elevation are those of the ground at `step`.
+spec fn is_measured_at(crest: Crest, scene: Scene, ray: Ray, axis: Axis, step: Int) -> Bool {
+  rise = ground(scene, ray, axis, step) else return false
+  if not i128.min_value() <= rise <= i128.max_value() { return false }
+  above_eye = F64(rise) / F64(steps(ray, axis)) / F64(unit(scene))
+  is_distance(crest.distance, scene.grid.spacing, ray, axis, step)
+    and identical(crest.elevation_degrees, above_eye.atan2(crest.distance).to_degrees())
+}
+
+// Pythagoras' theorem, to twelve digits.
+spec fn is_distance(distance: F64, spacing: Spacing, ray: Ray, axis: Axis, step: Int) -> Bool {
+  east = F64(ray.east * spacing.east_west)
+  south = F64(ray.south * spacing.north_south)
+  length = distance * F64(steps(ray, axis)) / F64(step)
+  distance > 0.0 and (length * length / (east * east + south * south)).is_near(1.0, 1e-12)
 }
 
 pub fn look_toward(scene: Scene, bearing_degrees: F64) -> Horizon {
@@ -60,11 +80,25 @@ fn look_along(scene: Scene, ray: Ray) -> Horizon {
 fn crest_at(scene: Scene, ray: Ray, crossing: Crossing) -> Crest {
   proved require crossing.is_under(scene, ray)
 
-  spacing = scene.grid.spacing
-  length = F64(ray.east * spacing.east_west).hypot(F64(ray.south * spacing.north_south))
-  span = F64(ray.span(crossing.axis))
-  distance = length * F64(crossing.step) / span
-  above_eye = F64(crossing.rise) / span / F64(scene.levels_per_unit)
+  claim is_named(scene, ray, crossing.axis, crossing.step, result.ridge)
+  claim is_measured_at(result, scene, ray, crossing.axis, crossing.step)
+
+  distance = distance_along(ray, scene.grid.spacing, crossing.axis, crossing.step)
+  above_eye = F64(crossing.rise) / F64(ray.span(crossing.axis)) / F64(scene.levels_per_unit)
   elevation_degrees = above_eye.atan2(distance).to_degrees()
   Crest { ridge: ray.ridge(scene, crossing), distance, elevation_degrees }
+}
+
+fn distance_along(ray: Ray, spacing: Spacing, axis: Axis, step: Step) -> F64 {
+  proved require 1 <= step < steps(ray, axis), spacing.is_valid()
+
+  claim is_distance(result, spacing, ray, axis, step)
+
+  // These squares are far from overflowing, and the prover can't follow `hypot`.
+  east = F64(ray.east * spacing.east_west)
+  south = F64(ray.south * spacing.north_south)
+  prove east.abs() <= 2e15 and south.abs() <= 2e15
+  prove east.abs() >= 1.0 or south.abs() >= 1.0
+  prove 0.9 <= east * east + south * south <= 1e31
+  (east * east + south * south).sqrt() * F64(step) / F64(ray.span(axis))
 }
