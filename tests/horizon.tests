@@ -38,6 +38,14 @@ test "from 100 meters up, the sea's horizon dips by 0.321 degrees" {
   expect is_known_at(horizon(sea, observer, 180.0), cell(0, 357), 35_700.0, -0.321)
 }
 
+test "a peak at the far end of the longest grid is the horizon" {
+  (columns, bearing, peak) = each((1_000_000, 90.0, cell(999_999, 0)), (1, 180.0, cell(0, 999_999)))
+  var heights: List<i32?> = List.filled(1_000_000, 0)
+  heights[999_999] = 999_999
+  grid = Grid.new(columns, heights, Spacing.square(1))
+  expect is_known_at(horizon(grid, at_corner(0), bearing), peak, 999_999.0, 45.0)
+}
+
 test "a gap before or after the crest leaves the horizon in doubt" {
   grid = each(land([[0, none, 5, 0]]), land([[0, 0, 5, none]]))
   expect horizon(grid, at_corner(0), 90.0) is :at_least(crest) and crest.ridge == cell(2, 0)

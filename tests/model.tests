@@ -27,7 +27,7 @@ fn points_between(grid: Grid, start: Cell, end: Cell) -> List<Point> {
 }
 
 // The height of something `lift` above a cell, less the planet's curve, times twice its radius.
-fn altitude(grid: Grid, observer: Observer, at: Cell, lift: Int) -> Int? {
+pub fn altitude(grid: Grid, observer: Observer, at: Cell, lift: Int) -> Int? {
   height = lift + try grid.height(at)
   radius = observer.planet_radius else return height
   x = (at.column - observer.viewpoint.column) * grid.spacing.east_west
