@@ -4,6 +4,7 @@ pub module
 
 must only panic explicitly
 
+import ./src/bearing { heading_of }
 import ./src/grid as grids
 import ./src/horizon as horizons { is_horizon }
 import ./src/scene as scenes { Scene, can_observe }
@@ -53,6 +54,8 @@ pub fn view(grid: Grid, observer: Observer, bearing_count: Int = 360) -> View fa
 
 // Follows one sight line. A target outside the grid is unknown.
 pub fn sight(grid: Grid, observer: Observer, target: Cell) -> Sight fails ViewError {
+  claim terminates
+  claim never panics
   claim succeeds == can_observe(grid, observer)
   claim if succeeds { is_sight_at(result, Scene.new(grid, observer), target) }
 
@@ -61,6 +64,8 @@ pub fn sight(grid: Grid, observer: Observer, target: Cell) -> Sight fails ViewEr
 
 // Finds the horizon on one bearing, which is measured clockwise from north.
 pub fn horizon(grid: Grid, observer: Observer, bearing_degrees: F64) -> Horizon fails ViewError {
+  claim terminates
+  claim never panics except [heading_of]
   claim succeeds == (can_observe(grid, observer) and bearing_degrees.is_finite())
   claim if succeeds {
     is_horizon(result, Scene.new(grid, observer), bearing_degrees)

@@ -47,14 +47,26 @@ pub fn look_around(scene: Scene, bearing_count: Size) -> View {
   claim every cell: Cell { is_sight_at(result.at(cell), scene, cell) }
   claim result.skyline.size == bearing_count and is_skyline(result.skyline, scene)
 
+  View {
+    columns: scene.grid.columns,
+    rows: scene.grid.rows,
+    sights: look_at_every_cell(scene),
+    skyline: trace_skyline(scene, bearing_count),
+  }
+}
+
+fn look_at_every_cell(scene: Scene) -> List<Sight> {
+  // These can't be claimed of the whole view, since the skyline checks its headings in a parallel
+  // loop, where a claim can't make an exception.
+  claim terminates
+  claim never panics
+  claim result.size == scene.grid.columns * scene.grid.rows
+
   columns = scene.grid.columns
-  rows = scene.grid.rows
   wedges = Wedges.new(scene)
-  sights = parallel.filled_by(columns * rows, at => {
+  parallel.filled_by(columns * scene.grid.rows, at => {
     look_through(wedges, Cell { column: at % columns, row: at / columns })
   })
-
-  View { columns, rows, sights, skyline: trace_skyline(scene, bearing_count) }
 }
 
 fn look_through(wedges: Wedges, target: Cell) -> Sight {
