@@ -3,7 +3,7 @@
 import ./src/frame { Axis }
 import ./src/geometry {
   blocks, ground, is_blocked, is_over_grid, is_ridge, level_at, level_beside, meets_gap, miss,
-  passes, is_better_name, steps, unit,
+  passes, steps, unit,
 }
 import ./src/ray { Ray }
 import ./src/scene { Scene, can_observe }
@@ -69,6 +69,7 @@ proof fn ridge_is_unique(
 
   claim a == b
 
+  // Neither is beyond the other.
   prove a_step * steps(ray, b_axis) == b_step * steps(ray, a_axis)
 
   misses_alike(scene, ray, a_axis, a_step, b_axis, b_step, a)
@@ -76,10 +77,9 @@ proof fn ridge_is_unique(
   prove passes(scene, ray, a_axis, a_step, b) and passes(scene, ray, b_axis, b_step, a)
   prove (miss(scene, ray, a_axis, a_step, a) - miss(scene, ray, a_axis, a_step, b)).sign()
     == (miss(scene, ray, b_axis, b_step, a) - miss(scene, ray, b_axis, b_step, b)).sign()
-  prove not (is_better_name(scene, ray, a_axis, a_step, a, b)
-    and is_better_name(scene, ray, b_axis, b_step, b, a))
 }
 
+// A place is as far from a cell whether its steps are counted in columns or in rows.
 proof fn misses_alike(
   scene: Scene,
   ray: Ray,
@@ -97,13 +97,15 @@ proof fn misses_alike(
   count = steps(ray, axis)
   other_count = steps(ray, other)
   x = cell.column - scene.observer.viewpoint.column
-  y = cell.row - scene.observer.viewpoint.row
   sizes_scale_alike(
     x * count - ray.east * step,
     other_count,
     x * other_count - ray.east * at,
     count,
   )
+
+  // The same goes for rows.
+  y = cell.row - scene.observer.viewpoint.row
   sizes_scale_alike(
     y * count - ray.south * step,
     other_count,

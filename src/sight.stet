@@ -87,7 +87,6 @@ pub fn judge(scene: Scene, ray: Ray, profile: Profile) -> Sight {
     if shortfall > 0 {
       gain_per_unit = i128(scene.levels_per_unit) * crossing.step
       proof ground_is_bounded(scene, ray, crossing.axis, crossing.step)
-      proof mul_monotonic(-(1 << 43) * unit(scene), target_level, crossing.step)
       prove shortfall <= (1 << 53) * gain_per_unit
       extra_height = Int((shortfall - 1) / gain_per_unit + 1)
       proof steepest_decides(scene, ray, profile, extra_height)

@@ -14,8 +14,5 @@ proof fn rows_lie_end_to_end(rows: [List<i32?>], columns: Size) {
   if rows.size > 0 {
     last = rows.size - 1
     rows_lie_end_to_end(rows[..last], columns)
-    earlier = rows[..last].flat_map(row => row)
-    prove joined == earlier + rows[last]
-    prove every row in 0..last { row * columns + columns <= earlier.size }
   }
 }

@@ -46,7 +46,6 @@ proof fn passes_only_its_straddle(scene: Scene, ray: Ray, axis: Axis, step: Step
     (ahead, beside) = if axis is :columns { (x, y) } else { (y, x) }
     prove miss(scene, ray, axis, step, cell)
       == (ahead * span - step * span).abs() + (beside * span - step * ray.drift(axis)).abs()
-    prove ahead == step
     is_a_rounded_quotient(beside, step * ray.drift(axis), span)
   }
 }

@@ -110,11 +110,8 @@ proof fn skipping_is_safe(
   if profile.steepest is some(steepest)
       and ground(scene, ray, sector.frame.axis, step) is some(rise) {
     mul_monotonic(rise, run.ceiling * step * span, steepest.step)
-    bound = run.ceiling * span * steepest.step
-    if bound < steepest.rise {
-      mul_monotonic(bound + 1, steepest.rise, step)
-    } else {
-      mul_monotonic(step, end, steps(ray, steepest.axis))
-    }
+
+    // In a tie, the run's end isn't beyond the steepest ground, so nor is this step.
+    mul_monotonic(step, end, steps(ray, steepest.axis))
   }
 }
