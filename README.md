@@ -84,30 +84,48 @@ At worst, the time grows with the number of cells times the grid's longer side.
 
 ## What's proved
 
+`Grid.new` and `Grid.from_rows` accept exactly the rectangles that aren't empty and are within the
+limits above, and keep each height in its place. `view`, `sight` and `horizon` fail exactly on bad
+input.
+
 src/geometry.stet defines the mesh and what blocks a line. In those terms, for `sight` and for every
-cell of a `view`:
+cell of a `view`, with any number of bearings:
 
 - A cell is hidden exactly when it has a height and known ground rises above its sight line.
   Otherwise it's unknown if it has no height or the line crosses missing data, and visible if not.
 - Raising the eye leaves every visible cell visible.
-- Raising a hidden target by its extra height clears all known ground. With one unit less, ground
-  within a cell of the reported ridge still blocks it. `crosses_gap` is right too.
+- Raising a hidden target by its extra height clears all known ground. With one unit less, the
+  ground at the reported ridge still blocks it. `crosses_gap` is right too.
+- The ridge is where the known ground looks highest, or the farthest such place. Between two cells,
+  it's named as the higher, then the closer to the line, then the nearer to the eye.
+- `view` and `sight` give the same answer, ridge and all. `sights` lists those answers row by row.
 
-For `horizon` and the skyline, along the ray that was chosen for the bearing:
+For `horizon` and the skyline, the proofs start from the sine and cosine of the bearing:
 
-- No known ground looks higher than the crest, which is within a cell of the reported ridge.
+- The ray that's followed ends beyond any grid, and strays from that direction by at most 0.501 of a
+  cell in a million.
+- No known ground under the ray looks higher than the crest, whose ridge is chosen as above.
+- The crest's distance is that of the same ground, to 12 digits. Its elevation is what `atan2` gives
+  for that ground's height above the eye and that distance.
 - The answer is `unknown` exactly when there's no known ground. Otherwise it's `at_least` exactly when
   there's a gap.
+- The skyline has as many bearings as were asked for, evenly spaced from 0 degrees.
 
-These three calls fail only on bad input. No arithmetic in the package overflows, and no index is out
-of range.
+No arithmetic in the package overflows, and no index is out of range. `sight` and the cells of a
+`view` always end and never panic. The same goes for finding a horizon, apart from one check.
+
+## What's checked at run time
+
+That a bearing's sine and cosine are at most 1 in size, and one of them at least 0.5. It's checked for
+every bearing, and would be a panic.
 
 ## What's only tested
 
-- All that uses floats: spacing the bearings, choosing a ray for one, and a crest's distance and
-  elevation. That the ray is in range is checked at run time.
-- Which of the two cells beside a crossing is named as the ridge, and which of two equally steep
-  ridges is, including that `view` and `sight` name the same one.
-- Building a grid from rows, and which grids are refused.
-- That the definitions themselves are right. Tests compare sight lines and horizons with separate
-  slow models on random land, and with the textbook distance and dip of the sea's horizon.
+- The trigonometry: that the sine and cosine are those of the bearing, clockwise from north and less
+  any whole turns, and that `atan2` gives the true elevation. Elevations match a model to 10⁻¹⁰
+  degrees on bearings that a ray follows exactly, and to 0.1 degrees among cliffs on others.
+- That the skyline and `horizon` give the very same floats for a bearing.
+- Which error a bad input gets.
+- The three radii of the Earth, against the textbook ranges at sea.
+- That the definitions themselves are right. Tests compare sight lines, ridges and crests with
+  separate slow models on random land, and with the textbook distance and dip of the sea's horizon.
