@@ -1,4 +1,4 @@
-import viewshed { Observer, horizon, sight, view }
+import viewshed { Grid, Observer, Spacing, horizon, sight, view }
 import ./lands { at_corner, cell, cells_of, land, random_world }
 
 test "a view agrees with each sight line" (seed: u32) {
@@ -48,4 +48,12 @@ test "a view agrees with each sight line at the limits of every length" {
   }
 
   expect view(grid, observer).sights == cells_of(grid).map(target => sight(grid, observer, target))
+}
+
+// Walking every line across this sea would take far longer than a test may run.
+test "a view from the shore over a wide sea of missing cells is quick" {
+  var heights: List<i32?> = List.filled(100_000, none)
+  heights[0] = 30
+  seen = view(Grid.new(heights.size, heights, Spacing.square(30)), at_corner(2), bearing_count: 0)
+  expect seen.sights[0] == :visible and seen.sights[1..].all(found => found == :unknown)
 }
