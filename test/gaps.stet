@@ -1,0 +1,81 @@
+// Checks that missing data doesn't slow a view down. Each piece of land is timed whole, and then
+// with each kind of gap that a survey might leave in it.
+
+import random
+import viewshed { Cell, Grid, Observer, Spacing }
+
+// Gaps should cost less than twice the time, and the rest is for noise.
+const max_slowdown = 3
+
+type Gaps = ocean | strait | all_but_an_island | lowlands | border | specks | most_cells
+
+fn is_missing(gaps: Gaps, land: Grid, viewpoint: Cell, cell: Cell, edit rng: random.Rng) -> Bool {
+  east = cell.column - viewpoint.column
+  south = cell.row - viewpoint.row
+  match gaps {
+    :ocean => east > 0 or south > 0
+    :strait => 0 < max(east, south) < max(land.columns, land.rows) / 2
+    :all_but_an_island => east * east + south * south > 25
+    :lowlands => hill_height(cell) < 0
+    :border => not (0 < cell.column < land.columns - 1 and 0 < cell.row < land.rows - 1)
+    :specks => rng.chance(0.001)
+    :most_cells => rng.chance(0.7)
+  }
+}
+
+// Rough hills, since smooth ones are slow enough to hide what the gaps cost.
+fn hill_height(cell: Cell) -> i32 {
+  (x, y) = (F64(cell.column), F64(cell.row))
+  height = 200.0 * (0.007 * x + 0.011 * y).sin() + 50.0 * (0.23 * x).sin() * (0.31 * y).sin()
+  i32(height.to_int() else panic("the waves are finite"))
+}
+
+fn make_grid(columns: Int, rows: Int, height_of: fn(Cell) -> i32?) -> Grid {
+  heights = List.filled_by(columns * rows, at => {
+    height_of(Cell { column: at % columns, row: at / columns })
+  })
+
+  Grid.new(columns, heights, Spacing.square(30))
+}
+
+fn time_view(grid: Grid, viewpoint: Cell) -> Duration {
+  observer = Observer { viewpoint, eye_height: 30, planet_radius: viewshed.earth_radius_meters }
+  start = Clock.monotonic()
+  seen = viewshed.view(grid, observer, bearing_count: 0)
+  if seen.at(viewpoint) is not :visible { panic("the viewpoint's own cell is visible") }
+  Clock.monotonic() - start
+}
+
+// A busy machine can spoil a comparison, so one that fails is made again, twice.
+fn keeps_up(title: Str, survey: Grid, land: Grid, viewpoint: Cell, edit whole: Duration) -> Bool {
+  for _ in 0..3 {
+    took = time_view(survey, viewpoint)
+    Console.print("{title}: {took}, against {whole} with no gaps")
+    if took <= whole * max_slowdown { return true }
+    whole = time_view(land, viewpoint)
+  }
+
+  Console.print("{title}: FAILED, more than {max_slowdown} times as slow")
+  false
+}
+
+fn main() -> u8 {
+  var rng = random.new(1), code: u8 = 0
+  for (columns, rows) in [(900, 900)] {
+    land = make_grid(columns, rows, cell => hill_height(cell))
+    viewpoint = Cell { column: min(columns, rows) / 4, row: min(columns, rows) / 4 }
+    var whole = time_view(land, viewpoint)
+    for gaps in Gaps.all {
+      survey = make_grid(columns, rows, cell => {
+        is_gap = cell != viewpoint and is_missing(gaps, land, viewpoint, cell, edit rng)
+        if is_gap { none } else { land.height(cell) }
+      })
+
+      if not keeps_up("{columns} x {rows}, {gaps}", survey, land, viewpoint, edit whole) {
+        code = 1
+      }
+    }
+  }
+
+  code
+}
