@@ -74,6 +74,8 @@ fn look_through(wedges: Wedges, target: Cell) -> Sight {
 
   claim is_sight_at(result, wedges.scene, target)
 
+  // A cell with no height is unknown whatever is on the way, and a sea of them is slow to cross.
+  if wedges.scene.grid.height(target) is none { return :unknown }
   ray = ray_to(wedges.scene, target)
   judge(wedges.scene, ray, wedges.profile(ray))
 }
