@@ -1,4 +1,4 @@
-import viewshed { Grid, Observer, Spacing, horizon, sight, view }
+import viewshed { Grid, Observer, Sight, Spacing, horizon, sight, view }
 import ./lands { at_corner, cell, cells_of, land, random_world }
 
 test "a view agrees with each sight line" (seed: u32) {
@@ -56,4 +56,14 @@ test "a view from the shore over a wide sea of missing cells is quick" {
   heights[0] = 30
   seen = view(Grid.new(heights.size, heights, Spacing.square(30)), at_corner(2), bearing_count: 0)
   expect seen.sights[0] == :visible and seen.sights[1..].all(found => found == :unknown)
+}
+
+// No line within this strip touches its border, so none has a reason to look at every step.
+test "a view along a strip with a border of missing cells is quick" {
+  (columns, rows) = (8000, 24)
+  heights =
+    List.filled_by(columns * rows, at => if at / columns is 0 | 23 { none } else { some(i32(0)) })
+  observer = Observer { viewpoint: cell(0, 12), eye_height: 2 }
+  seen = view(Grid.new(columns, heights, Spacing.square(1)), observer, bearing_count: 0)
+  expect seen.sights == heights.map(height => if height is none { Sight.unknown } else { :visible })
 }
