@@ -61,7 +61,7 @@ fn keeps_up(title: Str, survey: Grid, land: Grid, viewpoint: Cell, edit whole: D
 
 fn main() -> u8 {
   var rng = random.new(1), code: u8 = 0
-  for (columns, rows) in [(900, 900)] {
+  for (columns, rows) in [(900, 900), (4000, 120), (40, 2500)] {
     land = make_grid(columns, rows, cell => hill_height(cell))
     viewpoint = Cell { column: min(columns, rows) / 4, row: min(columns, rows) / 4 }
     var whole = time_view(land, viewpoint)
