@@ -9,6 +9,7 @@ part proofs/wedges
 import parallel
 import ./frame { Axis, Frame, Step }
 import ./geometry { ground, is_over_grid, level_at, steps }
+import ./grid { Grid, Side }
 import ./ray { Crossing, Profile, Ray }
 import ./scene { Level, Scene, lowest_level }
 
@@ -16,12 +17,27 @@ import ./scene { Level, Scene, lowest_level }
 // skip more, but take more memory.
 const cells_per_wedge = 8
 
+// On a narrow grid, that's too few to keep most rays apart from a border of missing cells. So a
+// frame has at least one wedge for each cell of the shorter side, up to this many.
+const max_narrow_wedges = 32
+
+fn wedges_per_frame(grid: Grid) -> Side {
+  shorter = min(grid.columns, grid.rows)
+  max(shorter.ceil_div(cells_per_wedge), min(shorter, max_narrow_wedges))
+}
+
+// Most rays on a long grid run nearly along it, so they'd all share one wedge. Multiplying their
+// drift by this spreads them out as if the grid were square.
+fn stretch_along(grid: Grid, axis: Axis) -> Side {
+  max(1, if axis is :columns { grid.columns / grid.rows } else { grid.rows / grid.columns })
+}
+
 // The rays in a frame whose `drift / (span + drift)` is from `index / count` up to
-// `(index + 1) / count`.
-data Sector { frame: Frame, index: Step, count: Step } where index < count
+// `(index + 1) / count`, once their drift is multiplied by `stretch`.
+data Sector { frame: Frame, index: Step, count: Step, stretch: Side } where index < count
 
 // The sectors of all eight frames are numbered from 0.
-fn Sector.numbered(number: Size, count: Step) -> Sector {
+fn Sector.numbered(grid: Grid, number: Size, count: Step) -> Sector {
   require number < 8 * count
 
   frame = Frame {
@@ -30,22 +46,29 @@ fn Sector.numbered(number: Size, count: Step) -> Sector {
     is_north: number % 2 == 1,
   }
 
-  Sector { frame, index: number / 8, count }
+  Sector { frame, index: number / 8, count, stretch: stretch_along(grid, frame.axis) }
 }
 
 fn Sector.number(self) -> Size {
-  claim result < 8 * @count and Sector.numbered(result, @count) == self
+  claim result < 8 * @count
+  claim every grid: Grid {
+    if @stretch == stretch_along(grid, @frame.axis) {
+      Sector.numbered(grid, result, @count) == self
+    }
+  }
 
   8 * @index + 4 * Int(@frame.axis is :rows) + 2 * Int(@frame.is_west) + Int(@frame.is_north)
 }
 
-fn Sector.around(ray: Ray, axis: Axis, count: Step) -> Sector {
+fn Sector.around(grid: Grid, ray: Ray, axis: Axis, count: Step) -> Sector {
   require ray.span(axis) >= 1, count >= 1
 
   claim result.frame.axis == axis and result.count == count and result.has(ray)
+  claim result.stretch == stretch_along(grid, axis)
 
-  index = ray.drift(axis) * count / (ray.span(axis) + ray.drift(axis))
-  Sector { frame: ray.frame(axis), index, count }
+  stretch = stretch_along(grid, axis)
+  drift = ray.drift(axis) * stretch
+  Sector { frame: ray.frame(axis), index: drift * count / (ray.span(axis) + drift), count, stretch }
 }
 
 // The steps from `start` to the one that the run is listed under. At each of them, no cell that the
@@ -63,13 +86,18 @@ data Wedge {
 
 pub type Wedges { pub readonly scene: Scene, per_frame: Step, wedges: List<Wedge> }
   claim @per_frame >= 1 and @wedges.size == 8 * @per_frame
-  claim every at, wedge in @wedges { wedge.bounds(@scene, Sector.numbered(at, @per_frame)) }
+  claim every at, wedge in @wedges {
+    wedge.bounds(@scene, Sector.numbered(@scene.grid, at, @per_frame))
+  }
 
 pub fn Wedges.new(take scene: Scene) -> Wedges {
   claim identical(result.scene, old scene)
 
-  per_frame = min(scene.grid.columns, scene.grid.rows).ceil_div(cells_per_wedge)
-  wedges = parallel.filled_by(8 * per_frame, at => survey(scene, Sector.numbered(at, per_frame)))
+  per_frame = wedges_per_frame(scene.grid)
+  wedges = parallel.filled_by(8 * per_frame, at => {
+    survey(scene, Sector.numbered(scene.grid, at, per_frame))
+  })
+
   Wedges { scene, per_frame, wedges }
 }
 
@@ -133,12 +161,16 @@ fn survey_step(scene: Scene, sector: Sector, step: Step) -> Run {
 }
 
 // At each step, the sector's rays touch only the cells from `first_side` to `last_side`.
-fn Sector.first_side(self, step: Step) -> Int { step * @index / (@count - @index) }
+fn Sector.first_side(self, step: Step) -> Int { step * @index / ((@count - @index) * @stretch) }
 
 fn Sector.last_side(self, scene: Scene, step: Step) -> Step {
   edge = @frame.room(scene).beside
   next = @index + 1
-  if next == @count { edge } else { min(edge, (step * next).ceil_div(@count - next)) }
+  if next == @count {
+    edge
+  } else {
+    min(edge, (step * next).ceil_div((@count - next) * @stretch))
+  }
 }
 
 pub fn Wedges.profile(self, ray: Ray) -> Profile {
@@ -160,7 +192,7 @@ fn Wedges.scan(self, edit profile: Profile, ray: Ray, axis: Axis) {
   claim every step in 1..steps(ray, axis) { profile.covers(@scene, ray, axis, step) }
 
   if ray.span(axis) <= 1 { return }
-  sector = Sector.around(ray, axis, @per_frame)
+  sector = Sector.around(@scene.grid, ray, axis, @per_frame)
   wedge = @wedges[sector.number()]
   prove wedge.bounds(@scene, sector)
   var step = ray.span(axis) - 1

@@ -13,6 +13,24 @@ test "a view with many wedges and long runs agrees with each sight line" {
   expect view(grid, observer).sights == cells_of(grid).map(target => sight(grid, observer, target))
 }
 
+test "a view of a long grid agrees with each sight line" (seed: u32) {
+  (square, observer) = random_world(seed, 30)
+  size = square.columns * square.rows
+  width = min(size, each(1, 2, 7, 60, 200))
+  heights = cells_of(square)[..size - size % width].map(at => square.height(at))
+  grid = Grid.new(width, heights, square.spacing)
+  known = cells_of(grid).filter(at => grid.height(at) is not none)
+  if known.is_empty() { return }
+  moved = Observer {
+    viewpoint: known[Int(seed) % known.size],
+    eye_height: observer.eye_height,
+    planet_radius: observer.planet_radius.map(radius => 20 * radius),
+  }
+
+  expect view(grid, moved, bearing_count: 0).sights
+    == cells_of(grid).map(target => sight(grid, moved, target))
+}
+
 test "a cell outside the view is unknown" {
   seen = view(land([[0, 0], [0, 0]]), at_corner(1))
   outside = each(-1, 2, Int.max_value())

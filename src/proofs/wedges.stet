@@ -6,7 +6,7 @@ spec fn level_in(scene: Scene, frame: Frame, step: Int, side: Int) -> Int? {
 }
 
 spec fn Sector.has(self, ray: Ray) -> Bool {
-  drift = ray.drift(@frame.axis)
+  drift = ray.drift(@frame.axis) * @stretch
   length = ray.span(@frame.axis) + drift
   ray.frame(@frame.axis) == @frame and @index * length <= drift * @count < (@index + 1) * length
 }
@@ -47,9 +47,11 @@ proof fn ray_touches_only_its_sector(
   drift: Step,
   step: Step,
 ) {
-  require sector.index * (span + drift)
-    <= drift * sector.count
-    < (sector.index + 1) * (span + drift)
+  spec stretched = drift * sector.stretch
+
+  require sector.index * (span + stretched)
+    <= stretched * sector.count
+    < (sector.index + 1) * (span + stretched)
   require 1 <= step < span, drift <= sector.frame.room(scene).beside
 
   claim sector.first_side(step) <= step * drift / span
@@ -57,11 +59,27 @@ proof fn ray_touches_only_its_sector(
 
   first = sector.first_side(step)
   rest = sector.count - sector.index
-  mul_monotonic(first * rest, step * sector.index, span)
+  mul_monotonic(first * rest * sector.stretch, step * sector.index, span)
+  edge = sector.frame.room(scene).beside
+  prove step * drift <= edge * span
   if rest > 1 {
-    last = (step * (sector.index + 1)).ceil_div(rest - 1)
-    mul_monotonic(step * (sector.index + 1), last * (rest - 1), span)
+    next = sector.index + 1
+    ahead = (sector.count - next) * sector.stretch
+    prove drift * ahead <= next * span
+    slope_is_at_most(drift, span, next, ahead, step)
+    last = (step * next).ceil_div(ahead)
+    prove sector.last_side(scene, step) == min(edge, last)
   }
+}
+
+// A ray whose slope is at most `across / ahead` is never beyond that line's side, rounded up.
+proof fn slope_is_at_most(drift: Step, span: Step, across: Step, ahead: Int, step: Step) {
+  require ahead >= 1, drift * ahead <= across * span
+
+  claim step * drift <= (step * across).ceil_div(ahead) * span
+
+  mul_monotonic(drift * ahead, across * span, step)
+  mul_monotonic(step * across, (step * across).ceil_div(ahead) * ahead, span)
 }
 
 proof fn run_bounds_ground(scene: Scene, sector: Sector, ray: Ray, run: Run, step: Step) {
