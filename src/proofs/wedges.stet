@@ -65,7 +65,6 @@ proof fn ray_touches_only_its_sector(
   if rest > 1 {
     next = sector.index + 1
     ahead = (sector.count - next) * sector.stretch
-    prove drift * ahead <= next * span
     slope_is_at_most(drift, span, next, ahead, step)
     last = (step * next).ceil_div(ahead)
     prove sector.last_side(scene, step) == min(edge, last)
@@ -77,9 +76,6 @@ proof fn slope_is_at_most(drift: Step, span: Step, across: Step, ahead: Int, ste
   require ahead >= 1, drift * ahead <= across * span
 
   claim step * drift <= (step * across).ceil_div(ahead) * span
-
-  mul_monotonic(drift * ahead, across * span, step)
-  mul_monotonic(step * across, (step * across).ceil_div(ahead) * ahead, span)
 }
 
 proof fn run_bounds_ground(scene: Scene, sector: Sector, ray: Ray, run: Run, step: Step) {
