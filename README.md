@@ -61,12 +61,15 @@ For a longer example that draws a map, build the demo: `stet build demo/main.ste
 - **Use one unit** for heights, spacing, eye height and radius. For finer answers, use centimeters.
   Cells needn't be square: `Spacing { east_west: 22, north_south: 31 }`.
 - **The ground** is a mesh that joins each cell's center to its four neighbors. A sight line is tested
-  wherever it crosses a column or a row, and clears ground that it only touches.
+  wherever it crosses a column or a row, and clears ground that it only touches. An exactly diagonal
+  line passes between cells that meet only at a corner, so make a diagonal wall two cells thick.
 - **Curvature** lowers each cell by distance² / (2 × radius), which is good for distances that are
   small beside the radius. `optical_earth_radius_meters` and `radio_earth_radius_meters` also allow
   for the air's refraction.
 - **Limits.** Heights are `i32`. A side may have up to 10⁶ cells, spacing may be up to 10⁹, and eye
-  height and radius up to 10¹¹. Bad input fails with a `GridError` or a `ViewError`.
+  height and radius up to 10¹¹. With curvature, a side may be up to seven radii long. Bad input fails
+  with a `GridError` or a `ViewError`, but a grid or a `bearing_count` that's too large for memory
+  ends the program.
 
 ## Speed
 
@@ -80,7 +83,9 @@ bench/main.stet on four cores. The larger grid needs about 700 MB.
 | Open sea | 0.5 to 1.7 s | 13 to 15 s |
 | One even slope, where little can be skipped | 2 to 7 s | 60 s |
 
-At worst, the time grows with the number of cells times the grid's longer side.
+At worst, the time grows with the number of cells times the grid's longer side. Missing data usually
+costs little, except on a very long and narrow grid: 100,000 × 8 cells with a missing border take
+20 to 35 s, and 14,400 × 100 with every other row missing about 25 s.
 
 ## What's proved
 
@@ -126,6 +131,8 @@ every bearing, and would be a panic.
   degrees on bearings that a ray follows exactly, and to 0.1 degrees among cliffs on others.
 - That the skyline and `horizon` give the very same floats for a bearing.
 - Which error a bad input gets.
+- That missing data doesn't make a view much slower. test/gaps.stet times seven kinds of gap on three
+  shapes of grid.
 - The three radii of the Earth, against the textbook ranges at sea.
 - That the definitions themselves are right. Tests compare sight lines, ridges and crests with
   separate slow models on random land, and with the textbook distance and dip of the sea's horizon.
