@@ -56,6 +56,14 @@ test "a negative number of bearings is refused" {
   expect view(land([[3]]), at_corner(0), bearing_count: -1) fails :bearing_count_out_of_range
 }
 
+test "a view can have a million bearings, and no more" {
+  grid = land([[0, 0], [0, 0]], 30)
+  expect view(grid, at_corner(2), bearing_count: 1_000_000).skyline.size == 1_000_000
+  for bearing_count in [1_000_001, 1_000_000_000_000, 1 << 56] {
+    expect view(grid, at_corner(2), bearing_count) fails :bearing_count_out_of_range
+  }
+}
+
 test "a view agrees with each sight line at the limits of every length" {
   (low, high) = (i32.min_value(), i32.max_value())
   grid =
