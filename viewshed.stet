@@ -34,7 +34,7 @@ pub const radio_earth_radius_meters = earth_radius_meters * 4 / 3
 
 // Follows the sight line to every cell, and finds the horizon on `bearing_count` bearings.
 pub fn view(grid: Grid, observer: Observer, bearing_count: Int = 360) -> View fails ViewError {
-  claim succeeds == (can_observe(grid, observer) and Size.of(bearing_count) is not none)
+  claim succeeds == (can_observe(grid, observer) and 0 <= bearing_count <= 1_000_000)
   claim if succeeds { result.is_laid_out_like(grid) }
   claim if succeeds {
     every cell: Cell {
