@@ -48,7 +48,7 @@ pub fn view(grid: Grid, observer: Observer, bearing_count: Int = 360) -> View fa
   }
 
   scene = Scene.new(grid, observer)
-  count = Size.of(bearing_count) else fail :bearing_count_out_of_range
+  count = views.BearingCount.of(bearing_count) else fail :bearing_count_out_of_range
   views.look_around(scene, count)
 }
 

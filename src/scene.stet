@@ -7,6 +7,9 @@ import ./grid { Cell, Grid, max_side }
 pub const max_eye_height = 100_000_000_000
 pub const max_radius = 100_000_000_000
 
+// A skyline is held in memory, so a count with no limit could end the caller's program.
+pub const max_bearings = 1_000_000
+
 // The eye is `eye_height` above the ground at the center of `viewpoint`. Lengths are in the same
 // unit as the grid's heights. With no `planet_radius`, the world is flat.
 pub data Observer { viewpoint: Cell, eye_height: Int, planet_radius: Int? = none }
@@ -29,7 +32,7 @@ pub ViewError is Shown {
       :radius_out_of_range => "the planet's radius must be from 1 to {max_radius}"
       :grid_larger_than_planet => "the grid would wrap around the planet, so check the units"
       :bearing_not_finite => "a bearing must be a finite number"
-      :bearing_count_out_of_range => "the number of bearings is negative or too large for a list"
+      :bearing_count_out_of_range => "the number of bearings must be from 0 to {max_bearings}"
     }
   }
 }

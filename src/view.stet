@@ -3,9 +3,11 @@
 import parallel
 import ./grid { Cell, Grid, Side }
 import ./horizon { Horizon, is_horizon, look_toward }
-import ./scene { Scene }
+import ./scene { Scene, max_bearings }
 import ./sight { Sight, is_sight_at, judge, ray_to }
 import ./wedges { Wedges }
+
+pub type BearingCount = Int where 0 <= it <= max_bearings
 
 pub data SkylinePoint { bearing_degrees: F64, horizon: Horizon }
 
@@ -42,7 +44,7 @@ pub spec fn View.is_laid_out_like(self, grid: Grid) -> Bool {
   }
 }
 
-pub fn look_around(scene: Scene, bearing_count: Size) -> View {
+pub fn look_around(scene: Scene, bearing_count: BearingCount) -> View {
   claim result.is_laid_out_like(scene.grid)
   claim every cell: Cell { is_sight_at(result.at(cell), scene, cell) }
   claim result.skyline.size == bearing_count and is_skyline(result.skyline, scene)
@@ -80,7 +82,7 @@ fn look_through(wedges: Wedges, target: Cell) -> Sight {
   judge(wedges.scene, ray, wedges.profile(ray))
 }
 
-fn trace_skyline(scene: Scene, bearing_count: Size) -> List<SkylinePoint> {
+fn trace_skyline(scene: Scene, bearing_count: BearingCount) -> List<SkylinePoint> {
   claim result.size == bearing_count and is_skyline(result, scene)
 
   parallel.filled_by(bearing_count, at => {
