@@ -40,3 +40,14 @@ test "spacings beyond the limits are refused" {
   expect Grid.new(1, [0], Spacing { east_west: bad, north_south: 1 }) fails :spacing_out_of_range
   expect Grid.new(1, [0], Spacing { east_west: 1, north_south: bad }) fails :spacing_out_of_range
 }
+
+test "one side of a cell may be 1,000 times the other, and no more" {
+  for (east_west, north_south) in [(1, 1000), (1000, 1), (1_000_000, 1_000_000_000)] {
+    expect Grid.new(1, [0], Spacing { east_west, north_south }) succeeds
+  }
+
+  for (east_west, north_south) in [(1, 1001), (1001, 1), (1, 1_000_000_000)] {
+    spacing = Spacing { east_west, north_south }
+    expect Grid.from_rows([[0, 0, 0], [0, 9, 0]], spacing) fails :spacing_out_of_range
+  }
+}
