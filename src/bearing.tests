@@ -1,3 +1,5 @@
+import ./grid { Grid }
+
 const square = Spacing.square(1)
 
 test "the four points of the compass follow a row or a column exactly, however thin the cells" {
@@ -15,6 +17,19 @@ test "the bearing of a ray leads back to that ray" (side: Offset, wider: u16, de
     for ray in [Ray { east: end, south: side }, Ray { east: side, south: end }] {
       angle = F64(ray.east * spacing.east_west).atan2(F64(-ray.south * spacing.north_south))
       expect ray_toward(angle.to_degrees(), spacing) == ray
+    }
+  }
+}
+
+test "on any grid, a ray runs within 0.03 degrees of its bearing" (share_of_turn: u32) {
+  sides = [1, 7, 1000, 7000, 10_000, 1_000_000, 1_000_000_000]
+  bearing = 360.0 * F64(share_of_turn) / F64(1 << 32)
+  for east_west in sides {
+    for north_south in sides {
+      grid = Grid.new(1, [0], Spacing { east_west, north_south }) catch _ { continue }
+      ray = ray_toward(bearing, grid.spacing)
+      followed = F64(ray.east * east_west).atan2(F64(-ray.south * north_south)).to_degrees()
+      expect ((followed - bearing + 540.0) % 360.0).is_near(180.0, 0.03)
     }
   }
 }

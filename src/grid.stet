@@ -46,6 +46,8 @@ spec fn is_within_limits(columns: Int, rows: Int, spacing: Spacing) -> Bool {
     and 1 <= rows <= 1_000_000
     and 1 <= spacing.east_west <= 1_000_000_000
     and 1 <= spacing.north_south <= 1_000_000_000
+    and spacing.east_west <= 1000 * spacing.north_south
+    and spacing.north_south <= 1000 * spacing.east_west
 }
 
 // Makes a grid from heights that are listed row by row, from the northwest corner. A height of
