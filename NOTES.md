@@ -30,4 +30,4 @@
   line. If the line is midway between them, it's the one nearer the eye.
 - Of two ridges or crests that look equally high, the farther is reported.
 - A bearing is followed to about a millionth of a cell for each cell of distance. That's within
-  0.00003 degrees on square cells, and the error grows with the ratio of a cell's two sides.
+  0.00003 degrees on square cells, and 0.03 degrees on the thinnest that a grid may have.

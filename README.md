@@ -67,9 +67,10 @@ For a longer example that draws a map, build the demo: `stet build demo/main.ste
   small beside the radius. `optical_earth_radius_meters` and `radio_earth_radius_meters` also allow
   for the air's refraction.
 - **Limits.** Heights are `i32`. A side may have up to 10⁶ cells, spacing may be up to 10⁹, and eye
-  height and radius up to 10¹¹. With curvature, a side may be up to seven radii long. A skyline may
-  have 0 to 1,000,000 bearings. Bad input fails with a `GridError` or a `ViewError`, but a grid
-  that's too large for memory ends the program.
+  height and radius up to 10¹¹. One side of a cell may be up to 1,000 times the other. With
+  curvature, a side of the grid may be up to seven radii long. A skyline may have 0 to 1,000,000
+  bearings. Bad input fails with a `GridError` or a `ViewError`, but a grid that's too large for
+  memory ends the program.
 
 ## Speed
 

@@ -3,7 +3,8 @@ import ./grid { Grid }
 const square = Spacing.square(1)
 
 test "the four points of the compass follow a row or a column exactly, however thin the cells" {
-  spacing = Spacing { east_west: each(1, 1_000_000_000), north_south: each(1, 1_000_000_000) }
+  (short, long) = each((1, 1000), (1_000_000, 1_000_000_000))
+  spacing = Spacing { east_west: each(short, long), north_south: each(short, long) }
   north = each(0.0, -360.0, 360.0)
   expect ray_toward(north, spacing) == Ray { east: 0, south: -1_000_000 }
   expect ray_toward(north + 90.0, spacing) == Ray { east: 1_000_000, south: 0 }
@@ -13,6 +14,7 @@ test "the four points of the compass follow a row or a column exactly, however t
 
 test "the bearing of a ray leads back to that ray" (side: Offset, wider: u16, deeper: u16) {
   spacing = Spacing { east_west: 1 + Int(wider), north_south: 1 + Int(deeper) }
+  if not spacing.is_valid() { return }
   for end in [-max_side, max_side] {
     for ray in [Ray { east: end, south: side }, Ray { east: side, south: end }] {
       angle = F64(ray.east * spacing.east_west).atan2(F64(-ray.south * spacing.north_south))

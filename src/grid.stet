@@ -6,6 +6,10 @@ part proofs/grid
 pub const max_side = 1_000_000
 pub const max_spacing = 1_000_000_000
 
+// How many times one side of a cell may be the other. A bearing is followed to a fraction of a
+// cell, so on thinner cells a horizon would be that of another direction.
+const max_aspect_ratio = 1000
+
 // Columns count east and rows count south, both from 0.
 pub data Cell { column: Int, row: Int }
 
@@ -15,7 +19,9 @@ pub data Spacing { east_west: Int, north_south: Int }
 pub fn Spacing.square(side: Int) -> Spacing { Spacing { east_west: side, north_south: side } }
 
 internal fn Spacing.is_valid(self) -> Bool {
-  1 <= @east_west <= max_spacing and 1 <= @north_south <= max_spacing
+  1 <= @east_west <= max_spacing
+    and 1 <= @north_south <= max_spacing
+    and max(@east_west, @north_south) <= max_aspect_ratio * min(@east_west, @north_south)
 }
 
 pub type GridError = empty | too_large | uneven_rows | spacing_out_of_range
@@ -26,7 +32,8 @@ pub GridError is Shown {
       :empty => "a grid needs at least one row and one column"
       :too_large => "a grid can have at most {max_side} rows and {max_side} columns"
       :uneven_rows => "the grid's rows aren't all the same length"
-      :spacing_out_of_range => "the spacing of cells must be from 1 to {max_spacing}"
+      :spacing_out_of_range => "a cell's sides must be from 1 to {max_spacing}, "
+        + "and neither more than {max_aspect_ratio} times the other"
     }
   }
 }
