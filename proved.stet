@@ -1,11 +1,10 @@
 // Laws that compare two calls. This file is only here for its proofs.
 
-import ./src/frame { Axis }
 import ./src/geometry {
   blocks, ground, is_blocked, is_over_grid, is_ridge, level_at, level_beside, meets_gap, miss,
-  passes, steps, unit,
+  passes, side_crossed, steps, unit,
 }
-import ./src/ray { Ray }
+import ./src/ray { Axis, Ray }
 import ./src/scene { Scene, can_observe }
 import ./src/sight { Obstruction, Sight, is_obstruction, ray_to }
 import ./viewshed { Cell, Grid, Observer }
@@ -175,7 +174,7 @@ proof fn everything_sinks_alike(low: Scene, high: Scene, ray: Ray, axis: Axis, s
   claim if blocks(high, ray, axis, step, 0) { blocks(low, ray, axis, step, 0) }
 
   lift = (high.observer.eye_height - low.observer.eye_height) * unit(low)
-  side = step * ray.drift(axis) / steps(ray, axis)
+  side = side_crossed(ray, axis, step) / steps(ray, axis)
   prove lift >= 0
   prove sinks(level_at(low, ray.east, ray.south), level_at(high, ray.east, ray.south), lift)
   prove sinks(

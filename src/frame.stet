@@ -4,20 +4,14 @@
 import ./grid { Cell, max_side }
 import ./scene { Scene }
 
-// The lines that steps are counted in.
-pub type Axis = columns | rows
-
 // A number of columns or rows from the viewpoint.
 pub type Step = Int where 0 <= it <= max_side
 
-pub data Frame { axis: Axis, is_west: Bool, is_north: Bool }
+// Steps ahead are counted in columns, or in rows if the frame is turned.
+pub data Frame { is_turned: Bool, is_west: Bool, is_north: Bool }
 
 pub fn Frame.cell(self, scene: Scene, step: Step, side: Step) -> Cell {
-  (columns, rows) = match @axis {
-    :columns => (step, side)
-    :rows => (side, step)
-  }
-
+  (columns, rows) = if @is_turned { (side, step) } else { (step, side) }
   scene.cell_at(if @is_west { -columns } else { columns }, if @is_north { -rows } else { rows })
 }
 
@@ -28,8 +22,9 @@ pub fn Frame.room(self, scene: Scene) -> Room {
   Cell { column, row } = scene.observer.viewpoint
   columns = if @is_west { column } else { scene.grid.columns - 1 - column }
   rows = if @is_north { row } else { scene.grid.rows - 1 - row }
-  match @axis {
-    :columns => Room { ahead: columns, beside: rows }
-    :rows => Room { ahead: rows, beside: columns }
+  if @is_turned {
+    Room { ahead: rows, beside: columns }
+  } else {
+    Room { ahead: columns, beside: rows }
   }
 }

@@ -1,9 +1,8 @@
 // Where the ground lies under a ray. The claims are written in these terms, which use exact
 // arithmetic and none of the code that they judge.
 
-import ./frame { Axis }
 import ./grid { Cell }
-import ./ray { Ray }
+import ./ray { Axis, Ray }
 import ./scene { Scene, max_radius }
 
 // The number of levels in one unit of height.
@@ -20,26 +19,53 @@ pub spec fn level_at(scene: Scene, east: Int, south: Int) -> Int? {
   (height - eye) * unit(scene) - fall
 }
 
-// The number of columns or rows from one end of a ray to the other.
+// A ray goes `ahead` by its columns or its rows, whichever are more, and `aside` by the others.
 pub spec fn steps(ray: Ray, axis: Axis) -> Int {
-  if axis is :columns { ray.east.abs() } else { ray.south.abs() }
+  match axis {
+    :ahead => max(ray.east.abs(), ray.south.abs())
+    :aside => min(ray.east.abs(), ray.south.abs())
+  }
 }
 
-// The level of a cell in the column or row that a ray crosses at `step`.
+// How far east and south a cell is, given how far ahead and aside.
+pub spec fn offset_of(ray: Ray, ahead: Int, aside: Int) -> (Int, Int) {
+  (x, y) = if ray.south.abs() > ray.east.abs() { (aside, ahead) } else { (ahead, aside) }
+  (if ray.east < 0 { -x } else { x }, if ray.south < 0 { -y } else { y })
+}
+
+// How far ahead and aside a cell is, of those in the line that a ray crosses at `step`.
+pub spec fn place_in_line(axis: Axis, step: Int, side: Int) -> (Int, Int) {
+  match axis {
+    :ahead => (step, side)
+    :aside => (side, step)
+  }
+}
+
 pub spec fn level_beside(scene: Scene, ray: Ray, axis: Axis, step: Int, side: Int) -> Int? {
-  (x, y) = if axis is :columns { (step, side) } else { (side, step) }
-  level_at(scene, if ray.east < 0 { -x } else { x }, if ray.south < 0 { -y } else { y })
+  (ahead, aside) = place_in_line(axis, step, side)
+  (east, south) = offset_of(ray, ahead, aside)
+  level_at(scene, east, south)
+}
+
+// The `side` at which a ray crosses a line, times the ray's number of steps.
+pub spec fn side_crossed(ray: Ray, axis: Axis, step: Int) -> Int {
+  step * steps(ray, if axis is :aside { :ahead } else { :aside })
 }
 
 // The level of the ground that a ray crosses at `step`, times the ray's number of steps.
 pub spec fn ground(scene: Scene, ray: Ray, axis: Axis, step: Int) -> Int? {
   count = steps(ray, axis)
   if count == 0 { return none }
-  aside = step * steps(ray, if axis is :columns { :rows } else { :columns })
+  aside = side_crossed(ray, axis, step)
   before = try level_beside(scene, ray, axis, step, aside / count)
   if aside % count == 0 { return before * count }
   after = try level_beside(scene, ray, axis, step, aside / count + 1)
   before * count + (after - before) * (aside % count)
+}
+
+// A strip is the land from one step ahead up to the next.
+pub spec fn is_in_strip(ray: Ray, axis: Axis, step: Int, strip: Int) -> Bool {
+  strip * steps(ray, axis) <= step * steps(ray, :ahead) < (strip + 1) * steps(ray, axis)
 }
 
 pub spec fn is_over_grid(scene: Scene, ray: Ray, axis: Axis, step: Int) -> Bool {

@@ -1,10 +1,10 @@
 // Where the land meets the sky.
 
 import ./bearing { follows, heading_of, ray_toward }
-import ./frame { Axis, Step }
+import ./frame { Step }
 import ./geometry { ground, is_named, is_ridge, meets_gap, meets_ground, steps, unit }
 import ./grid { Cell, Spacing }
-import ./ray { Crossing, Ray }
+import ./ray { Axis, Crossing, Ray }
 import ./scene { Scene }
 
 // The ground that looks highest in one direction. Its distance is along the map, in the grid's

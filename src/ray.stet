@@ -5,31 +5,36 @@
 
 part proofs/ray
 
-import ./frame { Axis, Frame, Room, Step }
-import ./geometry { ground, is_named, is_over_grid, level_beside, meets_gap, miss, passes, steps }
+import ./frame { Frame, Room, Step }
+import ./geometry {
+  ground, is_in_strip, is_named, is_over_grid, level_beside, meets_gap, miss, passes, side_crossed,
+  steps,
+}
 import ./grid { Cell }
-import ./scene { Offset, Scene }
+import ./scene { Level, Offset, Scene }
 
 // Runs from the viewpoint to the cell at this offset.
 pub data Ray { east: Offset, south: Offset }
 
-pub fn Ray.frame(self, axis: Axis) -> Frame {
-  Frame { axis, is_west: @east < 0, is_north: @south < 0 }
+// The frame in which the ray goes at least as far ahead as aside.
+pub fn Ray.frame(self) -> Frame {
+  Frame { is_turned: @south.abs() > @east.abs(), is_west: @east < 0, is_north: @south < 0 }
 }
+
+// How far ahead the ray ends.
+pub fn Ray.length(self) -> Step { max(@east.abs(), @south.abs()) }
+
+// How far aside the ray ends.
+pub fn Ray.drift(self) -> Step { min(@east.abs(), @south.abs()) }
+
+// What steps are counted in. The cells with one count form a line, which a ray crosses once.
+pub type Axis = ahead | aside
 
 // The step at which the ray ends.
 pub fn Ray.span(self, axis: Axis) -> Step {
   match axis {
-    :columns => @east.abs()
-    :rows => @south.abs()
-  }
-}
-
-// How far to the side the ray ends.
-pub fn Ray.drift(self, axis: Axis) -> Step {
-  match axis {
-    :columns => @south.abs()
-    :rows => @east.abs()
+    :ahead => @length()
+    :aside => @drift()
   }
 }
 
@@ -40,11 +45,18 @@ data Straddle { before: Cell, after: Cell, weight: Step }
 fn Ray.straddle(self, scene: Scene, axis: Axis, step: Step) -> Straddle {
   require step < @span(axis)
 
-  side = step * @drift(axis) / @span(axis)
-  weight = step * @drift(axis) % @span(axis)
-  before = @frame(axis).cell(scene, step, side)
-  after = if weight == 0 { before } else { @frame(axis).cell(scene, step, side + 1) }
+  along = step * if axis is :aside { @length() } else { @drift() }
+  (side, weight) = (along / @span(axis), along % @span(axis))
+  before = @cell_in_line(scene, axis, step, side)
+  after = if weight == 0 { before } else { @cell_in_line(scene, axis, step, side + 1) }
   Straddle { before, after, weight }
+}
+
+fn Ray.cell_in_line(self, scene: Scene, axis: Axis, step: Step, side: Step) -> Cell {
+  match axis {
+    :ahead => @frame().cell(scene, step, side)
+    :aside => @frame().cell(scene, side, step)
+  }
 }
 
 // Known ground, `step / span` of the way along a ray. Its level is `rise / span`, so a line from
@@ -65,19 +77,24 @@ pub fn Ray.crossing(self, scene: Scene, axis: Axis, step: Step) -> Crossing? {
   claim if result is some(crossing) { crossing.axis == axis and crossing.step == step }
 
   Straddle { before, after, weight } = @straddle(scene, axis, step)
-  before_level = try scene.level(before)
-  after_level = try scene.level(after)
-  Crossing { axis, step, rise: before_level * (@span(axis) - weight) + after_level * weight }
+  @interpolate(axis, step, scene.level(before), scene.level(after), weight)
+}
+
+inline fn Ray.interpolate(
+  self,
+  axis: Axis,
+  step: Step,
+  before: Level?,
+  after: Level?,
+  weight: Step,
+) -> Crossing? {
+  Crossing { axis, step, rise: (try before) * (@span(axis) - weight) + (try after) * weight }
 }
 
 // Whether `a` looks higher from the eye than `b`, or looks as high and is farther away.
 pub fn Ray.outranks(self, a: Crossing, b: Crossing) -> Bool {
   lead = a.rise * b.step - b.rise * a.step
-  lead > 0 or (lead == 0 and @is_beyond(a.axis, a.step, b))
-}
-
-pub fn Ray.is_beyond(self, axis: Axis, step: Step, crossing: Crossing) -> Bool {
-  step * @span(crossing.axis) > crossing.step * @span(axis)
+  lead > 0 or (lead == 0 and a.step * @span(b.axis) > b.step * @span(a.axis))
 }
 
 // The cell that stands for a crossing: the higher of the two beside it, or else the closer.
@@ -132,15 +149,57 @@ pub spec fn Profile.improves_on(self, earlier: Profile, scene: Scene, ray: Ray) 
   }
 }
 
-// Takes the ground at one more step into account.
-pub fn Profile.add(edit self, scene: Scene, ray: Ray, axis: Axis, step: Step) {
-  proved require 1 <= step < steps(ray, axis), is_over_grid(scene, ray, axis, step)
-  proved require @is_sound(scene, ray)
+pub spec fn Profile.covers_strip(self, scene: Scene, ray: Ray, strip: Int) -> Bool {
+  every axis: Axis {
+    every step in 1..steps(ray, axis) {
+      if is_in_strip(ray, axis, step, strip) { @covers(scene, ray, axis, step) }
+    }
+  }
+}
 
-  claim @improves_on(old self, scene, ray) and @covers(scene, ray, axis, step)
+// Takes the ground from one step ahead up to the next into account. Its crossings all lie between
+// the same few cells, so finding them together is much quicker than one by one.
+pub fn Profile.add_strip(edit self, scene: Scene, ray: Ray, strip: Step) {
+  proved require strip < ray.length(), @is_sound(scene, ray)
 
-  crossing = ray.crossing(scene, axis, step) else {
-    @crosses_gap = true
+  claim @improves_on(old self, scene, ray) and @covers_strip(scene, ray, strip)
+
+  // The ray enters the strip `entry / length` of the way from `near` to `near_out`.
+  (frame, length, drift) = (ray.frame(), ray.length(), ray.drift())
+  (side, entry) = (strip * drift / length, strip * drift % length)
+  near = scene.level(frame.cell(scene, strip, side))
+  if drift == 0 {
+    if strip > 0 { @add(scene, ray, :ahead, strip, near, near, 0) }
+    return
+  }
+
+  near_out = scene.level(frame.cell(scene, strip, side + 1))
+  far_out = scene.level(frame.cell(scene, strip + 1, side + 1))
+
+  // It leaves `overshoot / length` of a cell beyond `far_out`.
+  overshoot = entry + drift - length
+  if overshoot > 0 {
+    @add(scene, ray, :aside, side + 1, near_out, far_out, length - entry)
+  }
+
+  if strip > 0 {
+    @add(scene, ray, :ahead, strip, near, if entry == 0 { near } else { near_out }, entry)
+  }
+}
+
+// Takes one crossing into account, given the levels on either side of it.
+inline fn Profile.add(
+  edit self,
+  scene: Scene,
+  ray: Ray,
+  axis: Axis,
+  step: Step,
+  before: Level?,
+  after: Level?,
+  weight: Step,
+) {
+  crossing = ray.interpolate(axis, step, before, after, weight) else {
+    @crosses_gap = @crosses_gap or ray.is_inside(scene, axis, step)
     return
   }
 
@@ -148,12 +207,10 @@ pub fn Profile.add(edit self, scene: Scene, ray: Ray, axis: Axis, step: Step) {
   @steepest = crossing
 }
 
-// The first step at which the ray has ended or left the grid.
-pub fn Ray.reach(self, scene: Scene, axis: Axis) -> Step {
-  Room { ahead, beside } = @frame(axis).room(scene)
-  drift = @drift(axis)
-  last_step = if drift == 0 { ahead } else { min(ahead, beside * @span(axis) / drift) }
-  min(@span(axis), last_step + 1)
+// Whether the ray is still over the grid at a step.
+fn Ray.is_inside(self, scene: Scene, axis: Axis, step: Step) -> Bool {
+  Room { ahead, beside } = @frame().room(scene)
+  step * @length() <= ahead * @span(axis) and step * @drift() <= beside * @span(axis)
 }
 
 // Looks at every crossing between the ray's two ends that's over the grid.
@@ -161,21 +218,10 @@ pub fn Ray.profile(self, scene: Scene) -> Profile {
   claim result.describes(scene, self)
 
   var profile = Profile {}
-  profile.scan(scene, self, :columns)
-  profile.scan(scene, self, :rows)
+  for strip in 0..@length() {
+    if not @is_inside(scene, :ahead, strip) { break }
+    profile.add_strip(scene, self, strip)
+  }
+
   profile
-}
-
-fn Profile.scan(edit self, scene: Scene, ray: Ray, axis: Axis) {
-  proved require @is_sound(scene, ray)
-
-  claim @improves_on(old self, scene, ray)
-  claim every step in 1..steps(ray, axis) { @covers(scene, ray, axis, step) } by {
-    reach_is_the_edge(scene, ray, axis, step)
-  }
-
-  for step in 1..ray.reach(scene, axis) {
-    proof reach_is_the_edge(scene, ray, axis, step)
-    @add(scene, ray, axis, step)
-  }
 }

@@ -8,7 +8,7 @@ fn land(rows: [List<i32?>]) -> Grid { Grid.from_rows(rows, Spacing.square(1)) }
 test "the ground between two cells is interpolated" {
   grid = land([[0, 30, 0, 0], [0, 60, 0, 0]])
   scene = Scene.new(grid, at_corner)
-  crossing = try Ray { east: 3, south: 1 }.crossing(scene, :columns, 1)
+  crossing = try Ray { east: 3, south: 1 }.crossing(scene, :ahead, 1)
   expect crossing.rise == 3 * 40 * scene.levels_per_unit
 }
 
@@ -23,7 +23,7 @@ test "a thin wall counts in full when a ray crosses it at a shallow angle" {
   grid = land([[0, 0, 0, 0], [9, 9, 9, 9], [0, 0, 0, 0]])
   scene = Scene.new(grid, Observer { ..at_corner, eye_height: 2 })
   expect Ray { east: 3, south: 2 }.profile(scene).steepest
-    == Crossing { axis: :rows, step: 1, rise: 2 * 7 * scene.levels_per_unit }
+    == Crossing { axis: :aside, step: 1, rise: 2 * 7 * scene.levels_per_unit }
 }
 
 test "the steepest crossing isn't always the highest, and the farther wins a tie" {
@@ -37,7 +37,7 @@ test "a ridge is the higher cell beside the crossing, or else the closer" {
   grid = land([[0, 5, 0, 0], [0, southern_height, 0, 0]])
   scene = Scene.new(grid, at_corner)
   ray = Ray { east: 3, south: 1 }
-  expect ray.ridge(scene, try ray.crossing(scene, :columns, 1)) == Cell { column: 1, row }
+  expect ray.ridge(scene, try ray.crossing(scene, :ahead, 1)) == Cell { column: 1, row }
 }
 
 test "of two equally high cells, the closer to the line is named, or midway the nearer to the eye" {
@@ -45,5 +45,5 @@ test "of two equally high cells, the closer to the line is named, or midway the 
   scene = Scene.new(grid, at_corner)
   ray = Ray { east: 4, south: 1 }
   (column, row) = each((1, 0), (2, 0), (3, 1))
-  expect ray.ridge(scene, try ray.crossing(scene, :columns, column)) == Cell { column, row }
+  expect ray.ridge(scene, try ray.crossing(scene, :ahead, column)) == Cell { column, row }
 }

@@ -1,15 +1,14 @@
 // What an observer can tell of one cell.
 
 import ./geometry {
-  blocks, ground, is_blocked, is_ridge, level_at, level_beside, meets_gap, steps, unit,
+  blocks, ground, is_blocked, is_ridge, level_at, level_beside, meets_gap, side_crossed, steps,
+  unit,
 }
 import ./grid { Cell }
-import ./ray { Profile, Ray }
+import ./ray { Axis, Profile, Ray }
 import ./scene { Scene }
 
 part proofs/sight
-
-import ./frame { Axis }
 
 // A cell is unknown if its own height is missing, or if no known ground blocks its sight line but
 // the line crosses missing data.

@@ -1,16 +1,16 @@
 // Finds a ray's profile without looking at most of its crossings.
 //
-// The land around the viewpoint is cut into thin wedges, and each wedge into runs of steps. A run
+// The land around the viewpoint is cut into thin wedges, and each wedge into runs of strips. A run
 // knows the steepest slope that any ray in its wedge could meet there, so a ray that has already
 // met steeper ground can skip it.
 
 part proofs/wedges
 
 import parallel
-import ./frame { Axis, Frame, Step }
-import ./geometry { ground, is_over_grid, level_at, steps }
-import ./grid { Grid, Side }
-import ./ray { Crossing, Profile, Ray }
+import ./frame { Frame, Step }
+import ./geometry { ground, is_in_strip, level_at, side_crossed, steps }
+import ./grid { Grid, Side, max_side }
+import ./ray { Axis, Profile, Ray }
 import ./scene { Level, Scene, lowest_level }
 
 // A frame has one wedge for this many cells of the grid's shorter side. Thinner wedges let rays
@@ -28,54 +28,53 @@ fn wedges_per_frame(grid: Grid) -> Side {
 
 // Most rays on a long grid run nearly along it, so they'd all share one wedge. Multiplying their
 // drift by this spreads them out as if the grid were square.
-fn stretch_along(grid: Grid, axis: Axis) -> Side {
-  max(1, if axis is :columns { grid.columns / grid.rows } else { grid.rows / grid.columns })
+fn stretch_along(grid: Grid, frame: Frame) -> Side {
+  max(1, if frame.is_turned { grid.rows / grid.columns } else { grid.columns / grid.rows })
 }
 
-// The rays in a frame whose `drift / (span + drift)` is from `index / count` up to
-// `(index + 1) / count`, once their drift is multiplied by `stretch`.
+// A ray is `drift` diagonal moves and `length - drift` straight ones. A sector has the rays in its
+// frame whose share of diagonal moves, with each counted `stretch` times, is from `index / count`
+// to `(index + 1) / count`.
 data Sector { frame: Frame, index: Step, count: Step, stretch: Side } where index < count
 
 // The sectors of all eight frames are numbered from 0.
 fn Sector.numbered(grid: Grid, number: Size, count: Step) -> Sector {
   require number < 8 * count
 
-  frame = Frame {
-    axis: if number % 8 < 4 { :columns } else { :rows },
-    is_west: number % 4 >= 2,
-    is_north: number % 2 == 1,
-  }
+  frame = Frame { is_turned: number % 8 >= 4, is_west: number % 4 >= 2, is_north: number % 2 == 1 }
 
-  Sector { frame, index: number / 8, count, stretch: stretch_along(grid, frame.axis) }
+  Sector { frame, index: number / 8, count, stretch: stretch_along(grid, frame) }
 }
 
 fn Sector.number(self) -> Size {
   claim result < 8 * @count
   claim every grid: Grid {
-    if @stretch == stretch_along(grid, @frame.axis) {
-      Sector.numbered(grid, result, @count) == self
-    }
+    if @stretch == stretch_along(grid, @frame) { Sector.numbered(grid, result, @count) == self }
   }
 
-  8 * @index + 4 * Int(@frame.axis is :rows) + 2 * Int(@frame.is_west) + Int(@frame.is_north)
+  8 * @index + 4 * Int(@frame.is_turned) + 2 * Int(@frame.is_west) + Int(@frame.is_north)
 }
 
-fn Sector.around(grid: Grid, ray: Ray, axis: Axis, count: Step) -> Sector {
-  require ray.span(axis) >= 1, count >= 1
+fn Sector.around(grid: Grid, ray: Ray, count: Step) -> Sector {
+  require ray.length() >= 1, count >= 1
 
-  claim result.frame.axis == axis and result.count == count and result.has(ray)
-  claim result.stretch == stretch_along(grid, axis)
+  claim result.count == count and result.has(ray)
+  claim result.stretch == stretch_along(grid, ray.frame())
 
-  stretch = stretch_along(grid, axis)
-  drift = ray.drift(axis) * stretch
-  Sector { frame: ray.frame(axis), index: drift * count / (ray.span(axis) + drift), count, stretch }
+  stretch = stretch_along(grid, ray.frame())
+  diagonal = ray.drift() * stretch
+  index = diagonal * count / (ray.length() - ray.drift() + diagonal)
+
+  // An exactly diagonal ray is on the far edge of the last sector.
+  Sector { frame: ray.frame(), index: min(index, count - 1), count, stretch }
 }
 
-// The steps from `start` to the one that the run is listed under. At each of them, no cell that the
-// wedge touches has a level above `ceiling × step`.
+// The strips from `start` to the one that the run is listed under. No cell that the wedge touches
+// in them has a level above `ceiling` times its number of steps ahead.
 data Run { start: Step, ceiling: Level, has_gap: Bool }
 
-// Each list has an item for each step, from step 1.
+// Each list has an item for each strip, by the step that it starts at. That's from step 1, since no
+// ceiling could hold for the cells that are abreast of the eye.
 data Wedge {
   // The run that ends at the step. As in a Fenwick tree, its length is the largest power of two
   // that divides the step, so a few runs reach back to the viewpoint from anywhere.
@@ -109,7 +108,8 @@ fn survey(scene: Scene, sector: Sector) -> Wedge {
     invariant runs.size == step - 1 and peaks.size == step - 1 and 1 <= peak <= step
     invariant every at, run in runs { run.bounds(scene, sector, at + 1) }
 
-    var run = survey_step(scene, sector, step)
+    var run =
+      survey_edge(scene, sector, step, step).joined(survey_edge(scene, sector, step, step + 1))
     if run.ceiling >= peak_ceiling { (peak, peak_ceiling) = (step, run.ceiling) }
     while run.start > 1 {
       invariant run.bounds(scene, sector, step)
@@ -135,14 +135,15 @@ fn Run.joined(self, farther: Run) -> Run {
   }
 }
 
-fn survey_step(scene: Scene, sector: Sector, step: Step) -> Run {
-  require step >= 1
+// Looks along the near or the far edge of a strip.
+fn survey_edge(scene: Scene, sector: Sector, strip: Step, step: Step) -> Run {
+  require 1 <= strip <= step, strip < max_side
 
-  claim result.start == step and result.bounds_step(scene, sector, step)
+  claim result.start == strip and result.bounds_edge(scene, sector, strip, step)
 
   var highest: Level = lowest_level, has_gap = false
-  for side in sector.first_side(step)..sector.last_side(scene, step) + 1 {
-    invariant every done in sector.first_side(step)..side {
+  for side in sector.first_side(strip)..sector.last_side(scene, strip + 1) + 1 {
+    invariant every done in sector.first_side(strip)..side {
       if level_in(scene, sector.frame, step, done) is some(level) {
         level <= highest
       } else {
@@ -157,74 +158,62 @@ fn survey_step(scene: Scene, sector: Sector, step: Step) -> Run {
     }
   }
 
-  Run { start: step, ceiling: -(-highest).floor_div(step), has_gap }
+  Run { start: strip, ceiling: -(-highest).floor_div(step), has_gap }
 }
 
 // At each step, the sector's rays touch only the cells from `first_side` to `last_side`.
-fn Sector.first_side(self, step: Step) -> Int { step * @index / ((@count - @index) * @stretch) }
+fn Sector.first_side(self, step: Step) -> Int {
+  step * @index / ((@count - @index) * @stretch + @index)
+}
 
 fn Sector.last_side(self, scene: Scene, step: Step) -> Step {
-  edge = @frame.room(scene).beside
   next = @index + 1
-  if next == @count {
-    edge
-  } else {
-    min(edge, (step * next).ceil_div((@count - next) * @stretch))
-  }
+  min(@frame.room(scene).beside, (step * next).ceil_div((@count - next) * @stretch + next))
 }
 
 pub fn Wedges.profile(self, ray: Ray) -> Profile {
   proved require @scene.grid.has(@scene.cell_at(ray.east, ray.south))
 
+  claim terminates
   claim result.describes(@scene, ray)
 
-  var profile = Profile {}
-  @scan(edit profile, ray, :columns)
-  @scan(edit profile, ray, :rows)
-  profile
-}
-
-fn Wedges.scan(self, edit profile: Profile, ray: Ray, axis: Axis) {
-  proved require @scene.grid.has(@scene.cell_at(ray.east, ray.south)), profile.is_sound(@scene, ray)
-
-  claim terminates
-  claim profile.improves_on(old profile, @scene, ray)
-  claim every step in 1..steps(ray, axis) { profile.covers(@scene, ray, axis, step) }
-
-  if ray.span(axis) <= 1 { return }
-  sector = Sector.around(@scene.grid, ray, axis, @per_frame)
+  if ray.length() <= 1 { return ray.profile(@scene) }
+  sector = Sector.around(@scene.grid, ray, @per_frame)
   wedge = @wedges[sector.number()]
   prove wedge.bounds(@scene, sector)
-  var step = ray.span(axis) - 1
+  var profile = Profile {}, step = ray.length() - 1
+  profile.add_strip(@scene, ray, 0)
 
   // Starting with a good guess lets more runs be skipped.
   peak = wedge.peaks[step - 1]
-  proof stays_over_grid(@scene, ray, axis, peak)
-  profile.add(@scene, ray, axis, peak)
+  profile.add_strip(@scene, ray, peak)
   while step >= 1 {
-    // The profile never loses what it has found, and accounts for all the steps beyond this one.
-    invariant 0 <= step < steps(ray, axis) and profile.improves_on(old profile, @scene, ray)
-    invariant every done in step + 1..steps(ray, axis) { profile.covers(@scene, ray, axis, done) }
+    // The profile never loses what it has found, and accounts for all the strips beyond this one.
+    invariant 0 <= step < ray.length() and profile.is_sound(@scene, ray)
+    invariant profile.covers_strip(@scene, ray, 0) and profile.covers_strip(@scene, ray, peak)
+    invariant every done in step + 1..ray.length() { profile.covers_strip(@scene, ray, done) }
     decreases step
 
     run = wedge.runs[step - 1]
-    if can_skip(profile, ray, axis, run, step) {
-      prove every skipped in run.start..=step { profile.covers(@scene, ray, axis, skipped) } by {
+    if can_skip(profile, ray, run, step) {
+      prove every skipped in run.start..=step { profile.covers_strip(@scene, ray, skipped) } by {
         skipping_is_safe(@scene, sector, profile, ray, run, step, skipped)
       }
 
       step = run.start - 1
     } else {
-      profile.add(@scene, ray, axis, step)
+      if step != peak { profile.add_strip(@scene, ray, step) }
       step -= 1
     }
   }
+
+  profile
 }
 
-// Whether nothing in the run that ends at `step` could change the profile.
-fn can_skip(profile: Profile, ray: Ray, axis: Axis, run: Run, step: Step) -> Bool {
+// Whether nothing in the run that ends with the strip at `step` could change the profile.
+fn can_skip(profile: Profile, ray: Ray, run: Run, step: Step) -> Bool {
   if run.has_gap and not profile.crosses_gap { return false }
   steepest = profile.steepest else return false
-  lead = run.ceiling * (ray.span(axis) * steepest.step) - steepest.rise
-  lead < 0 or (lead == 0 and not ray.is_beyond(axis, step, steepest))
+  lead = run.ceiling * (ray.length() * steepest.step) - steepest.rise
+  lead < 0 or (lead == 0 and (step + 1) * ray.span(steepest.axis) <= steepest.step * ray.length())
 }

@@ -36,7 +36,7 @@ proof fn ground_is_bounded(scene: Scene, ray: Ray, axis: Axis, step: Int) {
   claim if ground(scene, ray, axis, step) is some(rise) { rise <= (1 << 52) * unit(scene) }
 
   count = steps(ray, axis)
-  aside = step * ray.drift(axis)
+  aside = side_crossed(ray, axis, step)
   highest = (1 << 32) * unit(scene)
   if level_beside(scene, ray, axis, step, aside / count) is some(before) {
     mul_monotonic(before, highest, count - aside % count)
