@@ -1,12 +1,5 @@
-import viewshed { Cell, Grid, Horizon, Observer, Spacing, horizon, sight }
-import ./lands { at_corner, cell, cells_of, land, random_world }
-
-fn is_known_at(found: Horizon, ridge: Cell, distance: F64, elevation_degrees: F64) -> Bool {
-  found is :known(crest)
-    and crest.ridge == ridge
-    and (crest.distance - distance).abs() < 0.001
-    and (crest.elevation_degrees - elevation_degrees).abs() < 0.001
-}
+import viewshed { Cell, Grid, Observer, Spacing, horizon, sight }
+import ./lands { at_corner, cell, cells_of, is_known_at, land, random_world }
 
 test "bearings run clockwise from north, and wrap around" {
   grid = land([[0, 10, 0], [-10, 0, 0], [0, 10, 0]], 10)

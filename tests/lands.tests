@@ -1,7 +1,7 @@
-// Grids and observers for the other tests.
+// Grids, observers and answers for the other tests.
 
 import random
-import viewshed { Cell, Grid, Observer, Spacing }
+import viewshed { Cell, Grid, Horizon, Observer, Obstruction, Sight, Spacing }
 
 pub fn cell(column: Int, row: Int) -> Cell { Cell { column, row } }
 
@@ -10,6 +10,17 @@ pub fn land(rows: [List<i32?>], spacing: Int = 1) -> Grid {
 }
 
 pub fn at_corner(eye_height: Int) -> Observer { Observer { viewpoint: cell(0, 0), eye_height } }
+
+pub fn hidden(ridge: Cell, extra_height: Int, crosses_gap: Bool = false) -> Sight {
+  :hidden(Obstruction { ridge, extra_height, crosses_gap })
+}
+
+pub fn is_known_at(found: Horizon, ridge: Cell, distance: F64, elevation_degrees: F64) -> Bool {
+  found is :known(crest)
+    and crest.ridge == ridge
+    and (crest.distance - distance).abs() < 0.001
+    and (crest.elevation_degrees - elevation_degrees).abs() < 0.001
+}
 
 pub fn cells_of(grid: Grid) -> List<Cell> {
   List.filled_by(grid.columns * grid.rows, at => cell(at % grid.columns, at / grid.columns))

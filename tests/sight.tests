@@ -1,9 +1,5 @@
 import viewshed { Cell, Grid, Observer, Obstruction, Sight, Spacing, sight }
-import ./lands { at_corner, cell, cells_of, land, random_world }
-
-fn hidden(ridge: Cell, extra_height: Int, crosses_gap: Bool = false) -> Sight {
-  :hidden(Obstruction { ridge, extra_height, crosses_gap })
-}
+import ./lands { at_corner, cell, cells_of, hidden, land, random_world }
 
 test "level ground is visible even from an eye on the ground" {
   grid = land([[7, 7, 7, 7], [7, 7, 7, 7], [7, 7, 7, 7]])
