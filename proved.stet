@@ -295,3 +295,54 @@ proof fn more_lift_never_blocks(scene: Scene, ray: Ray, less: Int, more: Int) {
     }
   }
 }
+
+// A wall or a band of missing cells is a chain of neighbors, which may touch only at their corners.
+// A line that gets past one goes through a cell's center or between two neighbors. This is stated
+// afresh, so that it would fail if src/geometry.stet left out some of the ground.
+pub proof fn nothing_is_seen_through_a_wall(
+  grid: Grid,
+  observer: Observer,
+  target: Cell,
+  left: Cell,
+  right: Cell,
+  bearing_count: Int,
+) {
+  require can_observe(grid, observer), grid.has(target), grid.has(left), grid.has(right)
+  require (left.column - right.column).abs() <= 1, (left.row - right.row).abs() <= 1
+
+  claim if viewshed.sight(grid, observer, target) returns :visible {
+    clears_join(Scene.new(grid, observer), target, left, right)
+  }
+
+  claim if viewshed.view(grid, observer, bearing_count) returns view
+      and view.at(target) is :visible {
+    clears_join(Scene.new(grid, observer), target, left, right)
+  }
+}
+
+// If the sight line passes through `left`, or between it and `right`, the ground there is known and
+// isn't above the line.
+spec fn clears_join(scene: Scene, target: Cell, left: Cell, right: Cell) -> Bool {
+  // Each end counts for the other's distance from the line. The crossing is `step / count` of the
+  // way to the target.
+  left_weight = turn(scene, target, right)
+  right_weight = turn(scene, left, target)
+  (step, count) = (turn(scene, left, right), left_weight + right_weight)
+  if not (left_weight > 0 and right_weight >= 0 and 0 < step < count) { return true }
+  top = level_of(scene, target) else return false
+  left_level = level_of(scene, left) else return false
+  if right_weight == 0 { return left_level * count <= top * step }
+  right_level = level_of(scene, right) else return false
+  left_level * left_weight + right_level * right_weight <= top * step
+}
+
+// The cross product of two cells' offsets, which is positive if `b` is to the right of `a`.
+spec fn turn(scene: Scene, a: Cell, b: Cell) -> Int {
+  Cell { column, row } = scene.observer.viewpoint
+  (a.column - column) * (b.row - row) - (a.row - row) * (b.column - column)
+}
+
+spec fn level_of(scene: Scene, cell: Cell) -> Int? {
+  viewpoint = scene.observer.viewpoint
+  level_at(scene, cell.column - viewpoint.column, cell.row - viewpoint.row)
+}

@@ -2,7 +2,7 @@
 // with the line. It ranks those cuts in whole numbers, so it has one answer even in a tie.
 
 import viewshed { Cell, Grid, Observer, Spacing, horizon, view }
-import ./lands { cell, cells_of, random_world }
+import ./lands { cell, cells_of, later_neighbors, random_world }
 import ./model { altitude }
 
 // A place on a link. Each end counts in proportion to its weight.
@@ -36,7 +36,7 @@ fn Cut.rise(self, grid: Grid, observer: Observer) -> i128? {
 fn Cut.name(self, grid: Grid, origin: Cell) -> Cell {
   (best, _) = @ends.max_by(((end, weight)) => {
     height = grid.height(end) else panic("only known ground is named")
-    (height, weight, -(end.column - origin.column).abs() - (end.row - origin.row).abs())
+    (height, weight, -(end.column - origin.column).abs() - (end.row - origin.row).abs(), -end.row)
   }) else panic("a cut has an end")
 
   best
@@ -49,7 +49,7 @@ fn cuts_toward(grid: Grid, origin: Cell, aim: Cell) -> List<Cut> {
   for a in cells_of(grid) {
     a_aside = (a.column - origin.column) * south - (a.row - origin.row) * east
     if a_aside == 0 { cuts.push(Cut { ends: [(a, 1)] }) }
-    for b in [cell(a.column + 1, a.row), cell(a.column, a.row + 1)] {
+    for b in later_neighbors(a) {
       b_aside = (b.column - origin.column) * south - (b.row - origin.row) * east
       if grid.has(b) and a_aside * b_aside < 0 {
         cuts.push(Cut { ends: [(a, b_aside.abs()), (b, a_aside.abs())] })

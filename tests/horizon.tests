@@ -1,5 +1,5 @@
 import viewshed { Cell, Grid, Observer, Spacing, horizon, sight }
-import ./lands { at_corner, cell, cells_of, is_known_at, land, random_world }
+import ./lands { at_corner, cell, cells_of, is_known_at, land, later_neighbors, random_world }
 
 test "bearings run clockwise from north, and wrap around" {
   grid = land([[0, 10, 0], [-10, 0, 0], [0, 10, 0]], 10)
@@ -59,7 +59,7 @@ fn elevations(grid: Grid, observer: Observer, bearing_degrees: F64) -> List<F64?
   angle = bearing_degrees.to_radians()
   var found = List<F64?>()
   for a in cells_of(grid) {
-    for b in [cell(a.column + 1, a.row), cell(a.column, a.row + 1)] {
+    for b in later_neighbors(a) {
       (a_ahead, a_right, a_up) = locate(grid, observer, angle, a)
       (b_ahead, b_right, b_up) = locate(grid, observer, angle, b)
       share = a_right / (a_right - b_right)

@@ -26,6 +26,11 @@ pub fn cells_of(grid: Grid) -> List<Cell> {
   List.filled_by(grid.columns * grid.rows, at => cell(at % grid.columns, at / grid.columns))
 }
 
+// The neighbors that come after a cell, row by row, so that each pair of neighbors is listed once.
+pub fn later_neighbors(at: Cell) -> List<Cell> {
+  [(1, 0), (-1, 1), (0, 1), (1, 1)].map(((east, south)) => cell(at.column + east, at.row + south))
+}
+
 // A low relief makes many ties, and a small planet curves enough to matter on a small grid.
 pub fn random_world(seed: u32, max_side: Int) -> (Grid, Observer) {
   var rng = random.new(seed)

@@ -8,19 +8,32 @@ import ./lands { at_corner, cell, cells_of, random_world }
 // weights add up to `moves`.
 data Point { move: Int, moves: Int, supports: List<(Cell, Int)> }
 
+// Joins lie along the lines on which `a × column + b × row` is a whole number.
+const line_kinds = [(1, 0), (0, 1), (1, 1), (1, -1)]
+
+// A place that's on several joins has a point for each.
 fn points_between(grid: Grid, start: Cell, end: Cell) -> List<Point> {
-  moves = max(1, (end.column - start.column).abs()) * max(1, (end.row - start.row).abs())
+  var moves = 1, points = List<Point>()
+  for (a, b) in line_kinds {
+    lines = max(1, (a * (end.column - start.column) + b * (end.row - start.row)).abs())
+    moves *= lines / moves.gcd(lines)
+  }
+
   cells = cells_of(grid)
-  var points = List<Point>()
   for move in 1..moves {
     x = start.column * (moves - move) + end.column * move
     y = start.row * (moves - move) + end.row * move
-    if x % moves != 0 and y % moves != 0 { continue }
-    supports = cells
-      .map(near => (near, moves - (near.column * moves - x).abs() - (near.row * moves - y).abs()))
-      .filter(((_, weight)) => weight > 0)
+    for (a, b) in line_kinds {
+      if (a * x + b * y) % moves != 0 { continue }
+      supports = cells
+        .filter(near => (a * near.column + b * near.row) * moves == a * x + b * y)
+        .map(
+          near => (near, moves - max((near.column * moves - x).abs(), (near.row * moves - y).abs()))
+        )
+        .filter(((_, weight)) => weight > 0)
 
-    points.push(Point { move, moves, supports })
+      points.push(Point { move, moves, supports })
+    }
   }
 
   points
