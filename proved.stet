@@ -2,7 +2,7 @@
 
 import ./src/geometry {
   blocks, ground, is_blocked, is_over_grid, is_ridge, level_at, level_beside, meets_gap, miss,
-  passes, side_crossed, steps, unit,
+  side_crossed, steps, unit,
 }
 import ./src/ray { Axis, Ray }
 import ./src/scene { Scene, can_observe }
@@ -73,7 +73,6 @@ proof fn ridge_is_unique(
 
   misses_alike(scene, ray, a_axis, a_step, b_axis, b_step, a)
   misses_alike(scene, ray, a_axis, a_step, b_axis, b_step, b)
-  prove passes(scene, ray, a_axis, a_step, b) and passes(scene, ray, b_axis, b_step, a)
   prove (miss(scene, ray, a_axis, a_step, a) - miss(scene, ray, a_axis, a_step, b)).sign()
     == (miss(scene, ray, b_axis, b_step, a) - miss(scene, ray, b_axis, b_step, b)).sign()
 }

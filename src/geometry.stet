@@ -21,9 +21,13 @@ pub spec fn level_at(scene: Scene, east: Int, south: Int) -> Int? {
 
 // A ray goes `ahead` by its columns or its rows, whichever are more, and `aside` by the others.
 pub spec fn steps(ray: Ray, axis: Axis) -> Int {
+  ahead = max(ray.east.abs(), ray.south.abs())
+  aside = min(ray.east.abs(), ray.south.abs())
   match axis {
-    :ahead => max(ray.east.abs(), ray.south.abs())
-    :aside => min(ray.east.abs(), ray.south.abs())
+    :ahead => ahead
+    :aside => aside
+    :sum => ahead + aside
+    :difference => ahead - aside
   }
 }
 
@@ -38,6 +42,8 @@ pub spec fn place_in_line(axis: Axis, step: Int, side: Int) -> (Int, Int) {
   match axis {
     :ahead => (step, side)
     :aside => (side, step)
+    :sum => (step - side, side)
+    :difference => (step + side, side)
   }
 }
 
@@ -106,21 +112,41 @@ pub spec fn miss(scene: Scene, ray: Ray, axis: Axis, step: Int, cell: Cell) -> I
   x.abs() + y.abs()
 }
 
-// Whether the ray, at `step`, is less than one cell from the center of `cell`.
-pub spec fn passes(scene: Scene, ray: Ray, axis: Axis, step: Int, cell: Cell) -> Bool {
-  miss(scene, ray, axis, step, cell) < steps(ray, axis)
+pub spec fn is_beside(
+  scene: Scene,
+  ray: Ray,
+  axis: Axis,
+  step: Int,
+  side: Int,
+  cell: Cell,
+) -> Bool {
+  (ahead, aside) = place_in_line(axis, step, side)
+  (east, south) = offset_of(ray, ahead, aside)
+  viewpoint = scene.observer.viewpoint
+  cell.column == viewpoint.column + east and cell.row == viewpoint.row + south
 }
 
-// Whether the ground at `step` goes by the name of `cell`, of those that the ray passes there.
+// Whether `cell` is an end of the join that the ray crosses at `step`. At a cell's center, only
+// that cell is.
+pub spec fn is_end(scene: Scene, ray: Ray, axis: Axis, step: Int, cell: Cell) -> Bool {
+  count = steps(ray, axis)
+  if count == 0 { return false }
+  aside = side_crossed(ray, axis, step)
+  is_beside(scene, ray, axis, step, aside / count, cell)
+    or (aside % count != 0 and is_beside(scene, ray, axis, step, aside / count + 1, cell))
+}
+
+// Whether the ground at `step` goes by the name of `cell`, of the ends of its join.
 pub spec fn is_named(scene: Scene, ray: Ray, axis: Axis, step: Int, cell: Cell) -> Bool {
-  passes(scene, ray, axis, step, cell) and every other: Cell {
-    if other != cell and passes(scene, ray, axis, step, other) {
+  is_end(scene, ray, axis, step, cell) and every other: Cell {
+    if other != cell and is_end(scene, ray, axis, step, other) {
       is_better_name(scene, ray, axis, step, cell, other)
     }
   }
 }
 
-// The higher cell is preferred, then the one closer to the ray, and then the one nearer the eye.
+// The higher cell is preferred, then the one closer to the crossing, then the one fewer columns
+// plus rows from the viewpoint, and last the more northern.
 spec fn is_better_name(scene: Scene, ray: Ray, axis: Axis, step: Int, a: Cell, b: Cell) -> Bool {
   a_height = scene.grid.height_at(a.column, a.row) else return false
   b_height = scene.grid.height_at(b.column, b.row) else return false
@@ -128,7 +154,7 @@ spec fn is_better_name(scene: Scene, ray: Ray, axis: Axis, step: Int, a: Cell, b
   a_miss = miss(scene, ray, axis, step, a)
   b_miss = miss(scene, ray, axis, step, b)
   if a_miss != b_miss { return a_miss < b_miss }
-  cells_away(scene, a) < cells_away(scene, b)
+  (cells_away(scene, a), a.row) < (cells_away(scene, b), b.row)
 }
 
 spec fn cells_away(scene: Scene, cell: Cell) -> Int {

@@ -1,10 +1,9 @@
 // Where the land meets the sky.
 
 import ./bearing { follows, heading_of, ray_toward }
-import ./frame { Step }
 import ./geometry { ground, is_named, is_ridge, meets_gap, meets_ground, steps, unit }
 import ./grid { Cell, Spacing }
-import ./ray { Axis, Crossing, Ray }
+import ./ray { Axis, AxisStep, Crossing, Ray }
 import ./scene { Scene }
 
 // The ground that looks highest in one direction. Its distance is along the map, in the grid's
@@ -89,7 +88,7 @@ fn crest_at(scene: Scene, ray: Ray, crossing: Crossing) -> Crest {
   Crest { ridge: ray.ridge(scene, crossing), distance, elevation_degrees }
 }
 
-fn distance_along(ray: Ray, spacing: Spacing, axis: Axis, step: Step) -> F64 {
+fn distance_along(ray: Ray, spacing: Spacing, axis: Axis, step: AxisStep) -> F64 {
   proved require 1 <= step < steps(ray, axis), spacing.is_valid()
 
   claim is_distance(result, spacing, ray, axis, step)

@@ -1,16 +1,15 @@
 // The ground under a straight line from the viewpoint.
 //
-// The land is a mesh that joins the center of each cell to its four neighbors. A ray meets that
-// mesh wherever it crosses a column or a row.
+// The land is a mesh that joins the center of each cell to its eight neighbors. A ray meets that
+// mesh wherever it crosses a column, a row or a diagonal.
 
 part proofs/ray
 
 import ./frame { Frame, Room, Step }
 import ./geometry {
-  ground, is_in_strip, is_named, is_over_grid, level_beside, meets_gap, miss, passes, side_crossed,
-  steps,
+  ground, is_in_strip, is_named, is_over_grid, level_beside, meets_gap, miss, side_crossed, steps,
 }
-import ./grid { Cell }
+import ./grid { Cell, max_side }
 import ./scene { Level, Offset, Scene }
 
 // Runs from the viewpoint to the cell at this offset.
@@ -27,22 +26,27 @@ pub fn Ray.length(self) -> Step { max(@east.abs(), @south.abs()) }
 // How far aside the ray ends.
 pub fn Ray.drift(self) -> Step { min(@east.abs(), @south.abs()) }
 
-// What steps are counted in. The cells with one count form a line, which a ray crosses once.
-pub type Axis = ahead | aside
+// What steps are counted in. The cells with one count form a line of joins, which a ray crosses
+// once. The diagonals are counted in the sum and the difference of ahead and aside.
+pub type Axis = ahead | aside | sum | difference
+
+pub type AxisStep = Int where 0 <= it <= 2 * max_side
 
 // The step at which the ray ends.
-pub fn Ray.span(self, axis: Axis) -> Step {
+pub fn Ray.span(self, axis: Axis) -> AxisStep {
   match axis {
     :ahead => @length()
     :aside => @drift()
+    :sum => @length() + @drift()
+    :difference => @length() - @drift()
   }
 }
 
 // The cells on either side of a crossing, which is `weight / span` of the way from `before` to
 // `after`. A ray through a cell's center doesn't touch its neighbors, so then both are that cell.
-data Straddle { before: Cell, after: Cell, weight: Step }
+data Straddle { before: Cell, after: Cell, weight: AxisStep }
 
-fn Ray.straddle(self, scene: Scene, axis: Axis, step: Step) -> Straddle {
+fn Ray.straddle(self, scene: Scene, axis: Axis, step: AxisStep) -> Straddle {
   require step < @span(axis)
 
   along = step * if axis is :aside { @length() } else { @drift() }
@@ -52,25 +56,27 @@ fn Ray.straddle(self, scene: Scene, axis: Axis, step: Step) -> Straddle {
   Straddle { before, after, weight }
 }
 
-fn Ray.cell_in_line(self, scene: Scene, axis: Axis, step: Step, side: Step) -> Cell {
+fn Ray.cell_in_line(self, scene: Scene, axis: Axis, step: AxisStep, side: Step) -> Cell {
   match axis {
     :ahead => @frame().cell(scene, step, side)
     :aside => @frame().cell(scene, side, step)
+    :sum => @frame().cell(scene, step - side, side)
+    :difference => @frame().cell(scene, step + side, side)
   }
 }
 
 // Known ground, `step / span` of the way along a ray. Its level is `rise / span`, so a line from
 // the eye that touches it ends the ray at the level `rise / step`. That ratio is its slope.
-pub data Crossing { axis: Axis, step: Step, rise: Rise }
+pub data Crossing { axis: Axis, step: AxisStep, rise: Rise }
 
-pub type Rise = i128 where -(1 << 101) <= it <= 1 << 101
+pub type Rise = i128 where -(1 << 102) <= it <= 1 << 102
 
 pub spec fn Crossing.is_under(self, scene: Scene, ray: Ray) -> Bool {
   1 <= @step < steps(ray, @axis) and ground(scene, ray, @axis, @step) == @rise
 }
 
 // Returns none if either of the cells that the ray passes between has no height.
-pub fn Ray.crossing(self, scene: Scene, axis: Axis, step: Step) -> Crossing? {
+pub fn Ray.crossing(self, scene: Scene, axis: Axis, step: AxisStep) -> Crossing? {
   require step < @span(axis)
 
   claim result?.rise == ground(scene, self, axis, step)
@@ -83,10 +89,10 @@ pub fn Ray.crossing(self, scene: Scene, axis: Axis, step: Step) -> Crossing? {
 inline fn Ray.interpolate(
   self,
   axis: Axis,
-  step: Step,
+  step: AxisStep,
   before: Level?,
   after: Level?,
-  weight: Step,
+  weight: AxisStep,
 ) -> Crossing? {
   Crossing { axis, step, rise: (try before) * (@span(axis) - weight) + (try after) * weight }
 }
@@ -97,21 +103,24 @@ pub fn Ray.outranks(self, a: Crossing, b: Crossing) -> Bool {
   lead > 0 or (lead == 0 and a.step * @span(b.axis) > b.step * @span(a.axis))
 }
 
-// The cell that stands for a crossing: the higher of the two beside it, or else the closer.
+// The cell that stands for a crossing, of the two beside it.
 pub fn Ray.ridge(self, scene: Scene, crossing: Crossing) -> Cell {
   proved require crossing.is_under(scene, self)
 
   claim is_named(scene, self, crossing.axis, crossing.step, result)
 
-  proof passes_only_its_straddle(scene, self, crossing.axis, crossing.step)
   Straddle { before, after, weight } = @straddle(scene, crossing.axis, crossing.step)
-  before_height = scene.grid.height(before) else panic("a crossing is on known ground")
-  after_height = scene.grid.height(after) else panic("a crossing is on known ground")
-  if before_height == after_height {
-    if 2 * weight > @span(crossing.axis) { after } else { before }
-  } else {
-    if after_height > before_height { after } else { before }
-  }
+  before_weight = @span(crossing.axis) - weight
+  if rank(scene, after, weight) > rank(scene, before, before_weight) { after } else { before }
+}
+
+// A cell is a better name for a crossing if it's higher, then closer to it, then fewer columns plus
+// rows from the viewpoint, and last more northern.
+fn rank(scene: Scene, cell: Cell, weight: Int) -> (i32, Int, Int, Int) {
+  height = scene.grid.height(cell) else panic("a crossing is on known ground")
+  viewpoint = scene.observer.viewpoint
+  cells_away = (cell.column - viewpoint.column).abs() + (cell.row - viewpoint.row).abs()
+  (height, weight, -cells_away, -cell.row)
 }
 
 // All that matters of the ground under a ray.
@@ -164,24 +173,34 @@ pub fn Profile.add_strip(edit self, scene: Scene, ray: Ray, strip: Step) {
 
   claim @improves_on(old self, scene, ray) and @covers_strip(scene, ray, strip)
 
-  // The ray enters the strip `entry / length` of the way from `near` to `near_out`.
+  // The ray enters the strip `entry / length` of the way from `near` to `near_out`, and leaves it
+  // `overshoot / length` of a cell beyond `far_out`.
+  //
+  //   near_out  far_out
+  //   near      far
   (frame, length, drift) = (ray.frame(), ray.length(), ray.drift())
   (side, entry) = (strip * drift / length, strip * drift % length)
+  overshoot = entry + drift - length
   near = scene.level(frame.cell(scene, strip, side))
+
+  // Along a row or a column, every join is met at a cell's center.
   if drift == 0 {
     if strip > 0 { @add(scene, ray, :ahead, strip, near, near, 0) }
     return
   }
 
   near_out = scene.level(frame.cell(scene, strip, side + 1))
+  far = scene.level(frame.cell(scene, strip + 1, side))
   far_out = scene.level(frame.cell(scene, strip + 1, side + 1))
-
-  // It leaves `overshoot / length` of a cell beyond `far_out`.
-  overshoot = entry + drift - length
   if overshoot > 0 {
+    beyond = scene.level(frame.cell(scene, strip, side + 2))
+    @add(scene, ray, :sum, strip + side + 2, far_out, beyond, overshoot)
     @add(scene, ray, :aside, side + 1, near_out, far_out, length - entry)
+  } else if overshoot < 0 and entry > 0 {
+    @add(scene, ray, :difference, strip - side, near, far_out, entry)
   }
 
+  @add(scene, ray, :sum, strip + side + 1, far, near_out, entry + drift)
   if strip > 0 {
     @add(scene, ray, :ahead, strip, near, if entry == 0 { near } else { near_out }, entry)
   }
@@ -193,10 +212,10 @@ inline fn Profile.add(
   scene: Scene,
   ray: Ray,
   axis: Axis,
-  step: Step,
+  step: AxisStep,
   before: Level?,
   after: Level?,
-  weight: Step,
+  weight: AxisStep,
 ) {
   crossing = ray.interpolate(axis, step, before, after, weight) else {
     @crosses_gap = @crosses_gap or ray.is_inside(scene, axis, step)
@@ -208,7 +227,7 @@ inline fn Profile.add(
 }
 
 // Whether the ray is still over the grid at a step.
-fn Ray.is_inside(self, scene: Scene, axis: Axis, step: Step) -> Bool {
+fn Ray.is_inside(self, scene: Scene, axis: Axis, step: AxisStep) -> Bool {
   Room { ahead, beside } = @frame().room(scene)
   step * @length() <= ahead * @span(axis) and step * @drift() <= beside * @span(axis)
 }

@@ -13,10 +13,18 @@ test "the ground between two cells is interpolated" {
 }
 
 test "a ray through a cell's center isn't troubled by missing neighbors" {
-  grid = land([[0, none, none], [none, 5, none], [none, none, 0]])
+  grid = land([[0, 0, none], [0, 5, 0], [none, 0, 0]])
   scene = Scene.new(grid, at_corner)
   expect not Ray { east: 2, south: 2 }.profile(scene).crosses_gap
   expect Ray { east: 2, south: 1 }.profile(scene).crosses_gap
+  causeway = land([[none, none, none], [0, 5, 0], [none, none, none]])
+  on_causeway = Scene.new(causeway, Observer { ..at_corner, viewpoint: Cell { column: 0, row: 1 } })
+  expect not Ray { east: 2, south: 0 }.profile(on_causeway).crosses_gap
+}
+
+test "a ray between the corners of missing cells crosses a gap" {
+  grid = land([[0, none, none], [none, 5, none], [none, none, 0]])
+  expect Ray { east: 2, south: each(1, 2) }.profile(Scene.new(grid, at_corner)).crosses_gap
 }
 
 test "a thin wall counts in full when a ray crosses it at a shallow angle" {

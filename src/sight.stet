@@ -86,7 +86,7 @@ pub fn judge(scene: Scene, ray: Ray, profile: Profile) -> Sight {
     if shortfall > 0 {
       gain_per_unit = i128(scene.levels_per_unit) * crossing.step
       proof ground_is_bounded(scene, ray, crossing.axis, crossing.step)
-      prove shortfall <= (1 << 53) * gain_per_unit
+      prove shortfall <= (1 << 54) * gain_per_unit
       extra_height = Int((shortfall - 1) / gain_per_unit + 1)
       proof steepest_decides(scene, ray, profile, extra_height)
       prove blocks(scene, ray, crossing.axis, crossing.step, extra_height - 1)

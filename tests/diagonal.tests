@@ -52,6 +52,16 @@ test "a ridge on a diagonal is the end that's closer to the line, or else the mo
   expect_sight(grid, at_corner(2), cell(3, 3), hidden(cell(2, 1), 4))
 }
 
+// The line to (3, 1) passes through the middle of the four cells in columns 1 and 2.
+test "where two diagonals cross, both count" {
+  falling = land([[0, 6, 0, 0], [0, 0, 12, 0]])
+  expect_sight(falling, at_corner(0), cell(3, 1), hidden(cell(2, 1), 18))
+  rising = land([[0, 0, 6, 0], [0, 12, 0, 0]])
+  expect_sight(rising, at_corner(0), cell(3, 1), hidden(cell(1, 1), 18))
+  half_known = land([[0, 6, none, 0], [0, 0, 12, 0]])
+  expect_sight(half_known, at_corner(0), cell(3, 1), hidden(cell(2, 1), 18, true))
+}
+
 test "a diagonal with a missing end is missing data" {
   level = land([[0, 0, none], [0, 0, 0]], 30)
   expect_sight(level, at_corner(2), cell(1, 1), :visible)

@@ -6,7 +6,7 @@ test "bearings run clockwise from north, and wrap around" {
   observer = Observer { viewpoint: cell(1, 1), eye_height: 0 }
   north = each(0.0, -360.0, 720.0)
   expect is_known_at(horizon(grid, observer, north), cell(1, 0), 10.0, 45.0)
-  expect is_known_at(horizon(grid, observer, north + 45.0), cell(2, 0), 14.142, 0.0)
+  expect is_known_at(horizon(grid, observer, north + 45.0), cell(1, 0), 7.071, 35.264)
   expect is_known_at(horizon(grid, observer, north + 90.0), cell(2, 1), 10.0, 0.0)
   expect is_known_at(horizon(grid, observer, north + 180.0), cell(1, 2), 10.0, 45.0)
   expect is_known_at(horizon(grid, observer, north + 270.0), cell(0, 1), 10.0, -45.0)

@@ -36,7 +36,12 @@ test "a line between two cells meets the ground between their heights" {
 
 test "a line across missing data is unknown" {
   expect sight(land([[0, none, 0]]), at_corner(1000), cell(2, 0)) == :unknown
-  expect sight(land([[0, none, 0], [0, 99, 0]]), at_corner(0), cell(2, 1)) == :unknown
+  expect sight(land([[0, none, none], [0, 99, 0]]), at_corner(0), cell(2, 1)) == :unknown
+}
+
+test "a peak beside a gap blocks a line that crosses a known diagonal from it" {
+  grid = land([[0, none, 0], [0, 99, 0]])
+  expect sight(grid, at_corner(0), cell(2, 1)) == hidden(cell(1, 1), 99, true)
 }
 
 test "known ground blocks a line on either side of a gap" {

@@ -33,7 +33,7 @@ proof fn gentler_slope_is_lower(rise: Int, step: Int, steep_rise: Int, steep_ste
 proof fn ground_is_bounded(scene: Scene, ray: Ray, axis: Axis, step: Int) {
   require 1 <= step < steps(ray, axis)
 
-  claim if ground(scene, ray, axis, step) is some(rise) { rise <= (1 << 52) * unit(scene) }
+  claim if ground(scene, ray, axis, step) is some(rise) { rise <= (1 << 53) * unit(scene) }
 
   count = steps(ray, axis)
   aside = side_crossed(ray, axis, step)
@@ -46,5 +46,5 @@ proof fn ground_is_bounded(scene: Scene, ray: Ray, axis: Axis, step: Int) {
     mul_monotonic(after, highest, aside % count)
   }
 
-  mul_monotonic(count, 1 << 20, highest)
+  mul_monotonic(count, 1 << 21, highest)
 }
