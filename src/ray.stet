@@ -98,7 +98,7 @@ inline fn Ray.interpolate(
 }
 
 // Whether `a` looks higher from the eye than `b`, or looks as high and is farther away.
-pub fn Ray.outranks(self, a: Crossing, b: Crossing) -> Bool {
+pub inline fn Ray.outranks(self, a: Crossing, b: Crossing) -> Bool {
   lead = a.rise * b.step - b.rise * a.step
   lead > 0 or (lead == 0 and a.step * @span(b.axis) > b.step * @span(a.axis))
 }

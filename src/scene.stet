@@ -101,7 +101,7 @@ pub fn Scene.cell_at(self, east: Offset, south: Offset) -> Cell {
 }
 
 // Returns none if the height is missing or the cell is outside the grid.
-pub fn Scene.level(self, cell: Cell) -> Level? {
+pub inline fn Scene.level(self, cell: Cell) -> Level? {
   spec viewpoint = @observer.viewpoint
   claim result == level_at(self, cell.column - viewpoint.column, cell.row - viewpoint.row)
   claim if result is some(level) {

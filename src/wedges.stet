@@ -187,11 +187,31 @@ pub fn Wedges.profile(self, ray: Ray) -> Profile {
   // Starting with a good guess lets more runs be skipped.
   peak = wedge.peaks[step - 1]
   profile.add_strip(@scene, ray, peak)
+
+  // Where ground is missing, the guess may have found nothing, so the strips behind it are tried
+  // too.
+  var guessed = peak
+  while profile.crosses_gap
+      and guessed < step
+      and not can_skip(profile, ray, wedge.runs[guessed], guessed + 1) {
+    invariant peak <= guessed <= step and profile.is_sound(@scene, ray)
+    invariant profile.covers_strip(@scene, ray, 0)
+    invariant every done in peak..=guessed { profile.covers_strip(@scene, ray, done) }
+    decreases step - guessed
+
+    guessed += 1
+    profile.add_strip(@scene, ray, guessed)
+  }
+
   while step >= 1 {
     // The profile never loses what it has found, and accounts for all the strips beyond this one.
     invariant 0 <= step < ray.length() and profile.is_sound(@scene, ray)
-    invariant profile.covers_strip(@scene, ray, 0) and profile.covers_strip(@scene, ray, peak)
-    invariant every done in step + 1..ray.length() { profile.covers_strip(@scene, ray, done) }
+    invariant every done in 0..ray.length() {
+      if done == 0 or peak <= done <= guessed or done > step {
+        profile.covers_strip(@scene, ray, done)
+      }
+    }
+
     decreases step
 
     run = wedge.runs[step - 1]
@@ -201,8 +221,10 @@ pub fn Wedges.profile(self, ray: Ray) -> Profile {
       }
 
       step = run.start - 1
+    } else if peak <= step <= guessed {
+      step = peak - 1
     } else {
-      if step != peak { profile.add_strip(@scene, ray, step) }
+      profile.add_strip(@scene, ray, step)
       step -= 1
     }
   }
