@@ -1,12 +1,14 @@
 // Laws that compare two calls. This file is only here for its proofs.
 
+part src/proofs/ridges, src/proofs/walls
+
 import ./src/geometry {
-  blocks, ground, is_blocked, is_over_grid, is_ridge, level_at, level_beside, meets_gap, miss,
-  side_crossed, steps, unit,
+  blocks, center_is_alone, crosses_at, ground, is_between, is_blocked, is_over_grid, is_ridge,
+  level_at, level_beside, level_toward, looks_highest, meets_gap, side_crossed, steps, unit,
 }
 import ./src/ray { Axis, Ray }
 import ./src/scene { Scene, can_observe }
-import ./src/sight { Obstruction, Sight, is_obstruction, ray_to }
+import ./src/sight { Obstruction, Sight, is_obstruction, is_sight_along, ray_to }
 import ./viewshed { Cell, Grid, Observer }
 
 // The ridge is the same too, although `view` meets the ground in another order and skips most of
@@ -50,72 +52,6 @@ proof fn obstruction_is_unique(scene: Scene, ray: Ray, a: Obstruction, b: Obstru
   } by {
     ridge_is_unique(scene, ray, axis, step, a.ridge, other, at, b.ridge)
   }
-}
-
-// Two crossings that both look highest are at one place, where the same cells compete for its name.
-proof fn ridge_is_unique(
-  scene: Scene,
-  ray: Ray,
-  a_axis: Axis,
-  a_step: Int,
-  a: Cell,
-  b_axis: Axis,
-  b_step: Int,
-  b: Cell,
-) {
-  require 1 <= a_step < steps(ray, a_axis), is_ridge(scene, ray, a_axis, a_step, a)
-  require 1 <= b_step < steps(ray, b_axis), is_ridge(scene, ray, b_axis, b_step, b)
-
-  claim a == b
-
-  // Neither is beyond the other.
-  prove a_step * steps(ray, b_axis) == b_step * steps(ray, a_axis)
-
-  misses_alike(scene, ray, a_axis, a_step, b_axis, b_step, a)
-  misses_alike(scene, ray, a_axis, a_step, b_axis, b_step, b)
-  prove (miss(scene, ray, a_axis, a_step, a) - miss(scene, ray, a_axis, a_step, b)).sign()
-    == (miss(scene, ray, b_axis, b_step, a) - miss(scene, ray, b_axis, b_step, b)).sign()
-}
-
-// A place is as far from a cell whether its steps are counted in columns or in rows.
-proof fn misses_alike(
-  scene: Scene,
-  ray: Ray,
-  axis: Axis,
-  step: Int,
-  other: Axis,
-  at: Int,
-  cell: Cell,
-) {
-  require step * steps(ray, other) == at * steps(ray, axis)
-
-  claim miss(scene, ray, axis, step, cell) * steps(ray, other)
-    == miss(scene, ray, other, at, cell) * steps(ray, axis)
-
-  count = steps(ray, axis)
-  other_count = steps(ray, other)
-  x = cell.column - scene.observer.viewpoint.column
-  sizes_scale_alike(
-    x * count - ray.east * step,
-    other_count,
-    x * other_count - ray.east * at,
-    count,
-  )
-
-  // The same goes for rows.
-  y = cell.row - scene.observer.viewpoint.row
-  sizes_scale_alike(
-    y * count - ray.south * step,
-    other_count,
-    y * other_count - ray.south * at,
-    count,
-  )
-}
-
-proof fn sizes_scale_alike(a: Int, a_scale: Int, b: Int, b_scale: Int) {
-  require a_scale >= 0, b_scale >= 0, a * a_scale == b * b_scale
-
-  claim a.abs() * a_scale == b.abs() * b_scale
 }
 
 pub proof fn raising_the_eye_hides_nothing(
@@ -317,6 +253,10 @@ pub proof fn nothing_is_seen_through_a_wall(
       and view.at(target) is :visible {
     clears_join(Scene.new(grid, observer), target, left, right)
   }
+
+  view_agrees_with_sight(grid, observer, bearing_count, target)
+  scene = Scene.new(grid, observer)
+  clear_line_clears_join(scene, ray_to(scene, target), target, left, right)
 }
 
 // If the sight line passes through `left`, or between it and `right`, the ground there is known and

@@ -1,6 +1,8 @@
 // Where the ground lies under a ray. The claims are written in these terms, which use exact
 // arithmetic and none of the code that they judge.
 
+part proofs/geometry
+
 import ./grid { Cell }
 import ./ray { Axis, Ray }
 import ./scene { Scene, max_radius }
@@ -47,10 +49,14 @@ pub spec fn place_in_line(axis: Axis, step: Int, side: Int) -> (Int, Int) {
   }
 }
 
-pub spec fn level_beside(scene: Scene, ray: Ray, axis: Axis, step: Int, side: Int) -> Int? {
-  (ahead, aside) = place_in_line(axis, step, side)
+pub spec fn level_toward(scene: Scene, ray: Ray, ahead: Int, aside: Int) -> Int? {
   (east, south) = offset_of(ray, ahead, aside)
   level_at(scene, east, south)
+}
+
+pub spec fn level_beside(scene: Scene, ray: Ray, axis: Axis, step: Int, side: Int) -> Int? {
+  (ahead, aside) = place_in_line(axis, step, side)
+  level_toward(scene, ray, ahead, aside)
 }
 
 // The `side` at which a ray crosses a line, times the ray's number of steps.
@@ -157,7 +163,7 @@ spec fn is_better_name(scene: Scene, ray: Ray, axis: Axis, step: Int, a: Cell, b
   (cells_away(scene, a), a.row) < (cells_away(scene, b), b.row)
 }
 
-spec fn cells_away(scene: Scene, cell: Cell) -> Int {
+pub spec fn cells_away(scene: Scene, cell: Cell) -> Int {
   viewpoint = scene.observer.viewpoint
   (cell.column - viewpoint.column).abs() + (cell.row - viewpoint.row).abs()
 }

@@ -47,15 +47,15 @@ spec fn is_measured_at(crest: Crest, scene: Scene, ray: Ray, axis: Axis, step: I
   rise = ground(scene, ray, axis, step) else return false
   if not i128.min_value() <= rise <= i128.max_value() { return false }
   above_eye = F64(rise) / F64(steps(ray, axis)) / F64(unit(scene))
-  is_distance(crest.distance, scene.grid.spacing, ray, axis, step)
+  is_distance(crest.distance, scene.grid.spacing, ray, step, steps(ray, axis))
     and identical(crest.elevation_degrees, above_eye.atan2(crest.distance).to_degrees())
 }
 
 // Pythagoras' theorem, to twelve digits.
-spec fn is_distance(distance: F64, spacing: Spacing, ray: Ray, axis: Axis, step: Int) -> Bool {
+spec fn is_distance(distance: F64, spacing: Spacing, ray: Ray, step: Int, count: Int) -> Bool {
   east = F64(ray.east * spacing.east_west)
   south = F64(ray.south * spacing.north_south)
-  length = distance * F64(steps(ray, axis)) / F64(step)
+  length = distance * F64(count) / F64(step)
   distance > 0.0 and (length * length / (east * east + south * south)).is_near(1.0, 1e-12)
 }
 
@@ -73,6 +73,11 @@ fn look_along(scene: Scene, ray: Ray) -> Horizon {
   profile = ray.profile(scene)
   steepest = profile.steepest else return :unknown
   crest = crest_at(scene, ray, steepest)
+
+  // These steps aren't needed, but the search is long without them.
+  prove is_ridge(scene, ray, steepest.axis, steepest.step, crest.ridge)
+  prove is_crest(crest, scene, ray)
+  prove profile.crosses_gap == meets_gap(scene, ray)
   if profile.crosses_gap { :at_least(crest) } else { :known(crest) }
 }
 
@@ -82,16 +87,17 @@ fn crest_at(scene: Scene, ray: Ray, crossing: Crossing) -> Crest {
   claim is_named(scene, ray, crossing.axis, crossing.step, result.ridge)
   claim is_measured_at(result, scene, ray, crossing.axis, crossing.step)
 
-  distance = distance_along(ray, scene.grid.spacing, crossing.axis, crossing.step)
-  above_eye = F64(crossing.rise) / F64(ray.span(crossing.axis)) / F64(scene.levels_per_unit)
+  span = ray.span(crossing.axis)
+  distance = distance_along(ray, scene.grid.spacing, crossing.step, span)
+  above_eye = F64(crossing.rise) / F64(span) / F64(scene.levels_per_unit)
   elevation_degrees = above_eye.atan2(distance).to_degrees()
   Crest { ridge: ray.ridge(scene, crossing), distance, elevation_degrees }
 }
 
-fn distance_along(ray: Ray, spacing: Spacing, axis: Axis, step: AxisStep) -> F64 {
-  proved require 1 <= step < steps(ray, axis), spacing.is_valid()
+fn distance_along(ray: Ray, spacing: Spacing, step: AxisStep, span: AxisStep) -> F64 {
+  proved require 1 <= step < span, ray.length() >= 1, spacing.is_valid()
 
-  claim is_distance(result, spacing, ray, axis, step)
+  claim is_distance(result, spacing, ray, step, span)
 
   // These squares are far from overflowing, and the prover can't follow `hypot`.
   east = F64(ray.east * spacing.east_west)
@@ -99,5 +105,5 @@ fn distance_along(ray: Ray, spacing: Spacing, axis: Axis, step: AxisStep) -> F64
   prove east.abs() <= 2e15 and south.abs() <= 2e15
   prove east.abs() >= 1.0 or south.abs() >= 1.0
   prove 0.9 <= east * east + south * south <= 1e31
-  (east * east + south * south).sqrt() * F64(step) / F64(ray.span(axis))
+  (east * east + south * south).sqrt() * F64(step) / F64(span)
 }

@@ -7,7 +7,9 @@ part proofs/ray
 
 import ./frame { Frame, Room, Step }
 import ./geometry {
-  ground, is_in_strip, is_named, is_over_grid, level_beside, meets_gap, miss, side_crossed, steps,
+  cells_away, center_is_alone, crosses_at, ends_are_in_strip, ground, is_between, is_end,
+  is_in_a_strip, is_in_strip, is_named, is_over_grid, level_beside, level_toward, lies_on_its_join,
+  meets_gap, miss, offset_of, place_in_line, side_crossed, steps,
 }
 import ./grid { Cell, max_side }
 import ./scene { Level, Offset, Scene }
@@ -47,22 +49,32 @@ pub fn Ray.span(self, axis: Axis) -> AxisStep {
 data Straddle { before: Cell, after: Cell, weight: AxisStep }
 
 fn Ray.straddle(self, scene: Scene, axis: Axis, step: AxisStep) -> Straddle {
-  require step < @span(axis)
+  proved require 1 <= step < @span(axis)
 
   along = step * if axis is :aside { @length() } else { @drift() }
   (side, weight) = (along / @span(axis), along % @span(axis))
+  proof ends_are_in_range(self, axis, step)
   before = @cell_in_line(scene, axis, step, side)
   after = if weight == 0 { before } else { @cell_in_line(scene, axis, step, side + 1) }
   Straddle { before, after, weight }
 }
 
-fn Ray.cell_in_line(self, scene: Scene, axis: Axis, step: AxisStep, side: Step) -> Cell {
+fn Ray.cell_in_line(self, scene: Scene, axis: Axis, step: Int, side: Int) -> Cell {
+  proved require is_in_range(place_in_line(axis, step, side))
+
   match axis {
     :ahead => @frame().cell(scene, step, side)
     :aside => @frame().cell(scene, side, step)
     :sum => @frame().cell(scene, step - side, side)
     :difference => @frame().cell(scene, step + side, side)
   }
+}
+
+// Returns none if the height is missing or the cell is outside the grid.
+inline fn Ray.level(self, scene: Scene, ahead: Step, aside: Step) -> Level? {
+  claim result == level_toward(scene, self, ahead, aside)
+
+  scene.level(@frame().cell(scene, ahead, aside))
 }
 
 // Known ground, `step / span` of the way along a ray. Its level is `rise / span`, so a line from
@@ -73,28 +85,6 @@ pub type Rise = i128 where -(1 << 102) <= it <= 1 << 102
 
 pub spec fn Crossing.is_under(self, scene: Scene, ray: Ray) -> Bool {
   1 <= @step < steps(ray, @axis) and ground(scene, ray, @axis, @step) == @rise
-}
-
-// Returns none if either of the cells that the ray passes between has no height.
-pub fn Ray.crossing(self, scene: Scene, axis: Axis, step: AxisStep) -> Crossing? {
-  require step < @span(axis)
-
-  claim result?.rise == ground(scene, self, axis, step)
-  claim if result is some(crossing) { crossing.axis == axis and crossing.step == step }
-
-  Straddle { before, after, weight } = @straddle(scene, axis, step)
-  @interpolate(axis, step, scene.level(before), scene.level(after), weight)
-}
-
-inline fn Ray.interpolate(
-  self,
-  axis: Axis,
-  step: AxisStep,
-  before: Level?,
-  after: Level?,
-  weight: AxisStep,
-) -> Crossing? {
-  Crossing { axis, step, rise: (try before) * (@span(axis) - weight) + (try after) * weight }
 }
 
 // Whether `a` looks higher from the eye than `b`, or looks as high and is farther away.
@@ -109,6 +99,7 @@ pub fn Ray.ridge(self, scene: Scene, crossing: Crossing) -> Cell {
 
   claim is_named(scene, self, crossing.axis, crossing.step, result)
 
+  proof ends_are_its_straddle(scene, self, crossing.axis, crossing.step)
   Straddle { before, after, weight } = @straddle(scene, crossing.axis, crossing.step)
   before_weight = @span(crossing.axis) - weight
   if rank(scene, after, weight) > rank(scene, before, before_weight) { after } else { before }
@@ -178,22 +169,24 @@ pub fn Profile.add_strip(edit self, scene: Scene, ray: Ray, strip: Step) {
   //
   //   near_out  far_out
   //   near      far
-  (frame, length, drift) = (ray.frame(), ray.length(), ray.drift())
+  (length, drift) = (ray.length(), ray.drift())
   (side, entry) = (strip * drift / length, strip * drift % length)
   overshoot = entry + drift - length
-  near = scene.level(frame.cell(scene, strip, side))
+  proof strip_has_these_joins(scene, ray, strip, side, entry)
+  near = ray.level(scene, strip, side)
 
   // Along a row or a column, every join is met at a cell's center.
   if drift == 0 {
     if strip > 0 { @add(scene, ray, :ahead, strip, near, near, 0) }
+    proof strip_has_no_others(self, scene, ray, strip, side, entry)
     return
   }
 
-  near_out = scene.level(frame.cell(scene, strip, side + 1))
-  far = scene.level(frame.cell(scene, strip + 1, side))
-  far_out = scene.level(frame.cell(scene, strip + 1, side + 1))
+  near_out = ray.level(scene, strip, side + 1)
+  far = ray.level(scene, strip + 1, side)
+  far_out = ray.level(scene, strip + 1, side + 1)
   if overshoot > 0 {
-    beyond = scene.level(frame.cell(scene, strip, side + 2))
+    beyond = ray.level(scene, strip, side + 2)
     @add(scene, ray, :sum, strip + side + 2, far_out, beyond, overshoot)
     @add(scene, ray, :aside, side + 1, near_out, far_out, length - entry)
   } else if overshoot < 0 and entry > 0 {
@@ -204,6 +197,8 @@ pub fn Profile.add_strip(edit self, scene: Scene, ray: Ray, strip: Step) {
   if strip > 0 {
     @add(scene, ray, :ahead, strip, near, if entry == 0 { near } else { near_out }, entry)
   }
+
+  proof strip_has_no_others(self, scene, ray, strip, side, entry)
 }
 
 // Takes one crossing into account, given the levels on either side of it.
@@ -217,17 +212,25 @@ inline fn Profile.add(
   after: Level?,
   weight: AxisStep,
 ) {
-  crossing = ray.interpolate(axis, step, before, after, weight) else {
+  proved require is_between(scene, ray, axis, step, before, after, weight), @is_sound(scene, ray)
+
+  claim @improves_on(old self, scene, ray) and @covers(scene, ray, axis, step)
+
+  (some(start), some(end)) = (before, after) else {
     @crosses_gap = @crosses_gap or ray.is_inside(scene, axis, step)
     return
   }
 
+  crossing = Crossing { axis, step, rise: start * (ray.span(axis) - weight) + end * weight }
   if @steepest is some(steepest) and not ray.outranks(crossing, steepest) { return }
   @steepest = crossing
 }
 
 // Whether the ray is still over the grid at a step.
 fn Ray.is_inside(self, scene: Scene, axis: Axis, step: AxisStep) -> Bool {
+  claim result == is_over_grid(scene, self, axis, step)
+
+  proof grid_in_frame(scene, self, axis, step)
   Room { ahead, beside } = @frame().room(scene)
   step * @length() <= ahead * @span(axis) and step * @drift() <= beside * @span(axis)
 }
@@ -238,9 +241,20 @@ pub fn Ray.profile(self, scene: Scene) -> Profile {
 
   var profile = Profile {}
   for strip in 0..@length() {
-    if not @is_inside(scene, :ahead, strip) { break }
+    invariant profile.is_sound(scene, self)
+    invariant every done in 0..strip { profile.covers_strip(scene, self, done) }
+
+    if not @is_inside(scene, :ahead, strip) {
+      prove every rest in strip..@length() { profile.covers_strip(scene, self, rest) } by {
+        nothing_is_beyond_the_edge(profile, scene, self, strip, rest)
+      }
+
+      break
+    }
+
     profile.add_strip(scene, self, strip)
   }
 
+  proof strips_make_the_whole(profile, scene, self)
   profile
 }

@@ -8,9 +8,12 @@ part proofs/wedges
 
 import parallel
 import ./frame { Frame, Step }
-import ./geometry { ground, is_in_strip, level_at, side_crossed, steps }
+import ./geometry {
+  ends_are_in_strip, ground, is_by_strip, is_in_strip, level_at, level_toward, lies_on_its_join,
+  place_in_line, side_crossed, steps,
+}
 import ./grid { Grid, Side, max_side }
-import ./ray { Axis, Profile, Ray }
+import ./ray { Axis, Profile, Ray, strips_make_the_whole }
 import ./scene { Level, Scene, lowest_level }
 
 // A frame has one wedge for this many cells of the grid's shorter side. Thinner wedges let rays
@@ -162,13 +165,19 @@ fn survey_edge(scene: Scene, sector: Sector, strip: Step, step: Step) -> Run {
 }
 
 // At each step, the sector's rays touch only the cells from `first_side` to `last_side`.
-fn Sector.first_side(self, step: Step) -> Int {
-  step * @index / ((@count - @index) * @stretch + @index)
-}
+fn Sector.first_side(self, step: Step) -> Int { step * @index / @border_length(@index) }
 
 fn Sector.last_side(self, scene: Scene, step: Step) -> Step {
-  next = @index + 1
-  min(@frame.room(scene).beside, (step * next).ceil_div((@count - next) * @stretch + next))
+  min(@frame.room(scene).beside, (step * (@index + 1)).ceil_div(@border_length(@index + 1)))
+}
+
+// How far ahead the border before the sector at `index` goes, as it drifts `index` cells aside.
+fn Sector.border_length(self, index: Step) -> Int {
+  require index <= @count
+
+  claim result >= 1
+
+  (@count - index) * @stretch + index
 }
 
 pub fn Wedges.profile(self, ray: Ray) -> Profile {
@@ -229,6 +238,7 @@ pub fn Wedges.profile(self, ray: Ray) -> Profile {
     }
   }
 
+  proof strips_make_the_whole(profile, @scene, ray)
   profile
 }
 

@@ -44,9 +44,26 @@ proof fn ray_touches_only_its_sector(scene: Scene, sector: Sector, ray: Ray, ste
   claim sector.first_side(step) * ray.length() <= step * ray.drift()
   claim step * ray.drift() <= sector.last_side(scene, step) * ray.length()
 
+  (length, drift) = (ray.length(), ray.drift())
+  first_ahead = sector.border_length(sector.index)
+  prove first_ahead >= 1 and sector.index * length <= drift * first_ahead
+  slope_is_at_least(drift, length, sector.index, first_ahead, step)
   next = sector.index + 1
-  ahead = (sector.count - next) * sector.stretch + next
-  slope_is_at_most(ray.drift(), ray.length(), next, ahead, step)
+  last_ahead = sector.border_length(next)
+  prove last_ahead >= 1 and drift * last_ahead <= next * length
+  slope_is_at_most(drift, length, next, last_ahead, step)
+  edge = sector.frame.room(scene).beside
+  prove step * drift <= edge * length
+  prove sector.last_side(scene, step) == min(edge, (step * next).ceil_div(last_ahead))
+}
+
+proof fn slope_is_at_least(drift: Step, span: Step, across: Step, ahead: Int, step: Step) {
+  require ahead >= 1, drift * ahead >= across * span
+
+  claim step * across / ahead * span <= step * drift
+
+  mul_monotonic(step * across / ahead * ahead, step * across, span)
+  mul_monotonic(across * span, drift * ahead, step)
 }
 
 // A ray whose slope is at most `across / ahead` is never beyond that line's side, rounded up.
@@ -75,8 +92,48 @@ proof fn run_bounds_ground(
     run.has_gap
   }
 
+  lies_on_its_join(ray, axis, step)
+  ends_are_in_strip(ray, axis, step, strip)
+  count = steps(ray, axis)
+  (side, weight) = (side_crossed(ray, axis, step) / count, side_crossed(ray, axis, step) % count)
+  (before, after) = (place_in_line(axis, step, side), place_in_line(axis, step, side + 1))
+  run_bounds_cell(scene, sector, ray, run, strip, before.0, before.1)
+  if level_toward(scene, ray, before.0, before.1) is some(level) {
+    mul_monotonic(level, run.ceiling * before.0, count - weight)
+  }
+
+  if weight > 0 {
+    run_bounds_cell(scene, sector, ray, run, strip, after.0, after.1)
+    if level_toward(scene, ray, after.0, after.1) is some(level) {
+      mul_monotonic(level, run.ceiling * after.0, weight)
+    }
+  }
+
+  prove run.ceiling * before.0 * (count - weight) + run.ceiling * after.0 * weight
+    == run.ceiling * step * ray.length()
+}
+
+proof fn run_bounds_cell(
+  scene: Scene,
+  sector: Sector,
+  ray: Ray,
+  run: Run,
+  strip: Step,
+  ahead: Int,
+  aside: Int,
+) {
+  require scene.grid.has(scene.cell_at(ray.east, ray.south)), sector.has(ray)
+  require 1 <= strip < ray.length(),
+    run.bounds_strip(scene, sector, strip),
+    is_by_strip(ray, strip, ahead, aside)
+
+  claim run.bounds_level(level_toward(scene, ray, ahead, aside), ahead)
+
   ray_touches_only_its_sector(scene, sector, ray, strip)
   ray_touches_only_its_sector(scene, sector, ray, strip + 1)
+  prove sector.first_side(strip) <= aside
+  prove aside <= sector.last_side(scene, strip + 1)
+  prove level_toward(scene, ray, ahead, aside) == level_in(scene, sector.frame, ahead, aside)
 }
 
 proof fn skipping_is_safe(
@@ -99,6 +156,34 @@ proof fn skipping_is_safe(
       if is_in_strip(ray, axis, step, strip) { profile.covers(scene, ray, axis, step) }
     }
   } by {
-    run_bounds_ground(scene, sector, ray, run, strip, axis, step)
+    if is_in_strip(ray, axis, step, strip) {
+      run_bounds_ground(scene, sector, ray, run, strip, axis, step)
+      if profile.steepest is some(steepest) and ground(scene, ray, axis, step) is some(rise) {
+        mul_monotonic(rise, run.ceiling * step * ray.length(), steepest.step)
+
+        // In a tie, the run's end isn't beyond the steepest ground, so nor is this step.
+        mul_monotonic(strip + 1, end + 1, steps(ray, axis))
+        if (end + 1) * steps(ray, steepest.axis) <= steepest.step * ray.length() {
+          is_no_farther(
+            step,
+            steps(ray, axis),
+            end + 1,
+            ray.length(),
+            steepest.step,
+            steps(ray, steepest.axis),
+          )
+        }
+      }
+    }
   }
+}
+
+proof fn is_no_farther(a: Int, a_count: Int, b: Int, b_count: Int, c: Int, c_count: Int) {
+  require a_count >= 0, b_count >= 1, c_count >= 0
+  require a * b_count <= b * a_count, b * c_count <= c * b_count
+
+  claim a * c_count <= c * a_count
+
+  mul_monotonic(a * b_count, b * a_count, c_count)
+  mul_monotonic(b * c_count, c * b_count, a_count)
 }
