@@ -254,7 +254,6 @@ pub proof fn nothing_is_seen_through_a_wall(
     clears_join(Scene.new(grid, observer), target, left, right)
   }
 
-  view_agrees_with_sight(grid, observer, bearing_count, target)
   scene = Scene.new(grid, observer)
   clear_line_clears_join(scene, ray_to(scene, target), target, left, right)
 }

@@ -74,10 +74,8 @@ fn look_along(scene: Scene, ray: Ray) -> Horizon {
   steepest = profile.steepest else return :unknown
   crest = crest_at(scene, ray, steepest)
 
-  // These steps aren't needed, but the search is long without them.
+  // The search is long without this step.
   prove is_ridge(scene, ray, steepest.axis, steepest.step, crest.ridge)
-  prove is_crest(crest, scene, ray)
-  prove profile.crosses_gap == meets_gap(scene, ray)
   if profile.crosses_gap { :at_least(crest) } else { :known(crest) }
 }
 
@@ -102,8 +100,6 @@ fn distance_along(ray: Ray, spacing: Spacing, step: AxisStep, span: AxisStep) ->
   // These squares are far from overflowing, and the prover can't follow `hypot`.
   east = F64(ray.east * spacing.east_west)
   south = F64(ray.south * spacing.north_south)
-  prove east.abs() <= 2e15 and south.abs() <= 2e15
-  prove east.abs() >= 1.0 or south.abs() >= 1.0
   prove 0.9 <= east * east + south * south <= 1e31
   (east * east + south * south).sqrt() * F64(step) / F64(span)
 }

@@ -8,8 +8,8 @@ part proofs/ray
 import ./frame { Frame, Room, Step }
 import ./geometry {
   cells_away, center_is_alone, crosses_at, ends_are_in_strip, ground, is_between, is_end,
-  is_in_a_strip, is_in_strip, is_named, is_over_grid, level_beside, level_toward, lies_on_its_join,
-  meets_gap, miss, offset_of, place_in_line, side_crossed, steps,
+  is_in_a_strip, is_in_strip, is_named, is_over_grid, level_toward, lies_on_its_join, meets_gap,
+  miss, offset_of, place_in_line, side_crossed, steps,
 }
 import ./grid { Cell, max_side }
 import ./scene { Level, Offset, Scene }
@@ -241,9 +241,6 @@ pub fn Ray.profile(self, scene: Scene) -> Profile {
 
   var profile = Profile {}
   for strip in 0..@length() {
-    invariant profile.is_sound(scene, self)
-    invariant every done in 0..strip { profile.covers_strip(scene, self, done) }
-
     if not @is_inside(scene, :ahead, strip) {
       prove every rest in strip..@length() { profile.covers_strip(scene, self, rest) } by {
         nothing_is_beyond_the_edge(profile, scene, self, strip, rest)

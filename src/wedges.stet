@@ -45,7 +45,6 @@ fn Sector.numbered(grid: Grid, number: Size, count: Step) -> Sector {
   require number < 8 * count
 
   frame = Frame { is_turned: number % 8 >= 4, is_west: number % 4 >= 2, is_north: number % 2 == 1 }
-
   Sector { frame, index: number / 8, count, stretch: stretch_along(grid, frame) }
 }
 
@@ -203,7 +202,6 @@ pub fn Wedges.profile(self, ray: Ray) -> Profile {
   while profile.crosses_gap
       and guessed < step
       and not can_skip(profile, ray, wedge.runs[guessed], guessed + 1) {
-    invariant peak <= guessed <= step and profile.is_sound(@scene, ray)
     invariant profile.covers_strip(@scene, ray, 0)
     invariant every done in peak..=guessed { profile.covers_strip(@scene, ray, done) }
     decreases step - guessed

@@ -10,13 +10,8 @@ pub proof fn lies_on_its_join(ray: Ray, axis: Axis, step: Int) {
   spec after = place_in_line(axis, step, side_crossed(ray, axis, step) / count + 1)
 
   claim 0 <= weight < count
-  claim before.0 * count + (after.0 - before.0) * weight == step * steps(ray, :ahead) by {
-    cases axis
-  }
-
-  claim before.1 * count + (after.1 - before.1) * weight == step * steps(ray, :aside) by {
-    cases axis
-  }
+  claim before.0 * count + (after.0 - before.0) * weight == step * steps(ray, :ahead)
+  claim before.1 * count + (after.1 - before.1) * weight == step * steps(ray, :aside)
 }
 
 // Both ends of a join are on the edges of the crossing's strip, and less than a cell aside from
@@ -33,7 +28,6 @@ pub proof fn ends_are_in_strip(ray: Ray, axis: Axis, step: Int, strip: Int) {
   claim is_by_strip(ray, strip, before.0, before.1)
   claim if weight > 0 { is_by_strip(ray, strip, after.0, after.1) }
 
-  lies_on_its_join(ray, axis, step)
   near_cell_is_by_strip(ray, step, count, strip, before.0, before.1)
   if weight > 0 {
     near_cell_is_by_strip(ray, step, count, strip, after.0, after.1)
@@ -64,16 +58,6 @@ proof fn near_cell_is_by_strip(
     (aside * count - step * drift).abs() < count
 
   claim is_by_strip(ray, strip, ahead, aside)
-
-  prove strip <= ahead <= strip + 1
-  prove 0 <= aside <= drift
-  mul_monotonic(strip * count, step * length, drift)
-  mul_monotonic(step * drift + 1, (aside + 1) * count, length)
-  prove strip * drift * count < (aside + 1) * length * count
-  prove strip * drift < (aside + 1) * length
-  mul_monotonic(step * length, (strip + 1) * count, drift)
-  mul_monotonic((aside - 1) * count + 1, step * drift, length)
-  prove (aside - 1) * length * count < (strip + 1) * drift * count
 }
 
 pub proof fn is_in_a_strip(ray: Ray, axis: Axis, step: Int) {
@@ -82,12 +66,6 @@ pub proof fn is_in_a_strip(ray: Ray, axis: Axis, step: Int) {
   spec strip = step * steps(ray, :ahead) / steps(ray, axis)
 
   claim is_in_strip(ray, axis, step, strip) and 0 <= strip < steps(ray, :ahead)
-}
-
-pub proof fn divides_into(dividend: Int, divisor: Int, quotient: Int, remainder: Int) {
-  require dividend >= 0, dividend == quotient * divisor + remainder, 0 <= remainder < divisor
-
-  claim dividend / divisor == quotient and dividend % divisor == remainder
 }
 
 // At a cell's center, every axis has that cell alone.
@@ -111,11 +89,6 @@ pub proof fn center_is_alone(
   } else {
     ground(scene, ray, axis, step) is none
   }
-
-  divides_into(side_crossed(ray, axis, step), count, if axis is :aside { ahead } else { aside }, 0)
-  lies_on_its_join(ray, axis, step)
-  before = place_in_line(axis, step, side_crossed(ray, axis, step) / count)
-  prove before.0 == ahead and before.1 == aside
 }
 
 // Whether the ground at `step` is `weight / count` of the way from one level to another.
@@ -146,6 +119,4 @@ pub proof fn crosses_at(scene: Scene, ray: Ray, axis: Axis, step: Int, side: Int
   spec after = if weight == 0 { before } else { level_beside(scene, ray, axis, step, side + 1) }
 
   claim is_between(scene, ray, axis, step, before, after, weight)
-
-  divides_into(side_crossed(ray, axis, step), steps(ray, axis), side, weight)
 }

@@ -13,7 +13,6 @@ proof fn ends_are_in_range(ray: Ray, axis: Axis, step: Int) {
   claim is_in_range(place_in_line(axis, step, aside / count))
   claim if aside % count > 0 { is_in_range(place_in_line(axis, step, aside / count + 1)) }
 
-  is_in_a_strip(ray, axis, step)
   ends_are_in_strip(ray, axis, step, step * ray.length() / count)
 }
 
@@ -68,8 +67,6 @@ proof fn miss_in_frame(
       == (ahead * count - step * ray.length()).abs()
         + (aside * count - step * ray.drift()).abs() by {
     cases ray.frame().is_turned
-    cases ray.east < 0
-    cases ray.south < 0
   }
 }
 
@@ -110,7 +107,6 @@ proof fn strip_has_these_joins(scene: Scene, ray: Ray, strip: Int, side: Int, en
       and is_between(scene, ray, :sum, strip + side + 2, far_out, beyond, overshoot)
       and is_between(scene, ray, :aside, side + 1, near_out, far_out, ray.length() - entry)
   } by {
-    prove side + 1 < ray.drift()
     crosses_at(scene, ray, :sum, strip + side + 2, side + 1, overshoot)
     crosses_at(scene, ray, :aside, side + 1, strip, ray.length() - entry)
   }
@@ -118,7 +114,6 @@ proof fn strip_has_these_joins(scene: Scene, ray: Ray, strip: Int, side: Int, en
   claim if overshoot < 0 and entry > 0 {
     is_between(scene, ray, :difference, strip - side, near, far_out, entry)
   } by {
-    prove 1 <= strip - side < ray.length() - ray.drift()
     crosses_at(scene, ray, :difference, strip - side, side, entry)
   }
 }
@@ -141,21 +136,13 @@ proof fn is_listed_or_at_entry(ray: Ray, strip: Int, side: Int, entry: Int, axis
   claim is_listed(ray, strip, side, entry, axis, step)
     or (entry == 0 and step * ray.length() == strip * steps(ray, axis))
 
+  // The strip leaves each axis room for only a few steps.
   (length, drift) = (ray.length(), ray.drift())
-  match axis {
-    :ahead => {}
-    :aside => {
-      prove entry <= (step - side) * length < entry + drift
-      prove 0 <= step - side <= 1
-    }
-    :sum => {
-      prove entry <= (step - strip - side) * length < entry + drift + length
-      prove 0 <= step - strip - side <= 2
-    }
-    :difference => {
-      prove -entry <= (step - strip + side) * length < length - drift - entry
-      prove step == strip - side
-    }
+  prove match axis {
+    :ahead => step == strip
+    :aside => entry <= (step - side) * length < entry + drift
+    :sum => entry <= (step - strip - side) * length < entry + drift + length
+    :difference => -entry <= (step - strip + side) * length < length - drift - entry
   }
 }
 
@@ -189,7 +176,6 @@ proof fn strip_has_no_others(
     if is_in_strip(ray, axis, step, strip) {
       is_listed_or_at_entry(ray, strip, side, entry, axis, step)
       if not is_listed(ray, strip, side, entry, axis, step) {
-        prove strip > 0
         center_is_covered_once(profile, scene, ray, strip, side, axis, step)
       }
     }
@@ -210,32 +196,8 @@ proof fn center_is_covered_once(
 
   claim profile.covers(scene, ray, axis, step)
 
-  (length, count) = (ray.length(), steps(ray, axis))
-  prove step * ray.drift() * length == side * count * length
   center_is_alone(scene, ray, axis, step, strip, side)
   center_is_alone(scene, ray, :ahead, strip, strip, side)
-  if level_toward(scene, ray, strip, side) is some(level) {
-    if profile.steepest is some(steepest) {
-      scales_alike(level * steepest.step, steepest.rise, strip, length, step, count)
-      scales_alike(steepest.step, steps(ray, steepest.axis), strip, length, step, count)
-    }
-  } else {
-    Room { ahead, beside } = ray.frame().room(scene)
-    grid_in_frame(scene, ray, axis, step)
-    grid_in_frame(scene, ray, :ahead, strip)
-    prove if is_over_grid(scene, ray, axis, step) { strip <= ahead and side <= beside }
-    prove if strip <= ahead and side <= beside { is_over_grid(scene, ray, :ahead, strip) }
-  }
-}
-
-// Two equal fractions compare alike with any ratio.
-proof fn scales_alike(x: Int, y: Int, part: Int, whole: Int, other_part: Int, other_whole: Int) {
-  require whole >= 1, other_whole >= 1, other_part * whole == part * other_whole
-
-  claim (x * whole < y * part) == (x * other_whole < y * other_part)
-  claim (x * whole == y * part) == (x * other_whole == y * other_part)
-
-  prove (x * whole - y * part) * other_whole == (x * other_whole - y * other_part) * whole
 }
 
 proof fn grid_in_frame(scene: Scene, ray: Ray, axis: Axis, step: Int) {
@@ -283,20 +245,7 @@ proof fn stays_outside(scene: Scene, ray: Ray, edge: Int, strip: Int, axis: Axis
 
   claim not is_over_grid(scene, ray, axis, step)
 
-  grid_in_frame(scene, ray, :ahead, edge)
-  grid_in_frame(scene, ray, axis, step)
-  Room { ahead, beside } = ray.frame().room(scene)
-  (length, drift, count) = (ray.length(), ray.drift(), steps(ray, axis))
-  mul_monotonic(edge, strip, count)
-  if edge > ahead {
-    mul_monotonic(ahead + 1, edge, count)
-  } else {
-    prove edge * drift > beside * length
-    mul_monotonic(edge * count, step * length, drift)
-    mul_monotonic(beside * length + 1, edge * drift, count)
-    prove step * drift * length > beside * count * length
-    prove step * drift > beside * count
-  }
+  mul_monotonic(edge, strip, steps(ray, axis))
 }
 
 proof fn ground_is_over_grid(scene: Scene, ray: Ray, axis: Axis, step: Int) {
@@ -317,7 +266,6 @@ proof fn ground_is_over_grid(scene: Scene, ray: Ray, axis: Axis, step: Int) {
     if weight > 0 {
       prove after.0 <= ahead and after.1 <= beside
       mul_monotonic(after.0, ahead, weight)
-      mul_monotonic(after.1, beside, weight)
     }
   }
 }
@@ -332,6 +280,5 @@ pub proof fn strips_make_the_whole(profile: Profile, scene: Scene, ray: Ray) {
     every step in 1..steps(ray, axis) { profile.covers(scene, ray, axis, step) }
   } by {
     is_in_a_strip(ray, axis, step)
-    prove profile.covers_strip(scene, ray, step * ray.length() / steps(ray, axis))
   }
 }

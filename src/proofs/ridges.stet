@@ -25,7 +25,6 @@ proof fn ridge_is_unique(
   } else {
     (x, y) = twice_meeting(a_axis, a_step, b_axis, b_step)
     lines_meet(ray, a_axis, a_step, b_axis, b_step)
-    lines_meet(ray, b_axis, b_step, a_axis, a_step)
     if x % 2 != 0 {
       (sum, difference) = if a_axis is :sum { (a_step, b_step) } else { (b_step, a_step) }
       crossed_diagonals_never_tie(scene, ray, sum, difference)
@@ -83,8 +82,6 @@ proof fn crossed_diagonals_never_tie(scene: Scene, ray: Ray, sum: Int, differenc
   entry = x * drift - y * length
   exit = entry + drift
   prove 2 * entry == length - drift and 1 <= x < length - 1
-  prove difference * length == (2 * x + 1) * entry
-  prove sum * entry == difference * exit
   crosses_at(scene, ray, :ahead, x, y, entry)
   crosses_at(scene, ray, :ahead, x + 1, y, exit)
   crosses_at(scene, ray, :sum, sum, y, exit)
@@ -102,13 +99,11 @@ proof fn crossed_diagonals_never_tie(scene: Scene, ray: Ray, sum: Int, differenc
     prove ground(scene, ray, :ahead, x) == entering
     prove ground(scene, ray, :ahead, x + 1) == leaving
     prove middle * sum == (far + near_out) * exit * difference
-    is_no_higher(scene, ray, :difference, difference, middle, x, entering)
     is_no_higher(scene, ray, :difference, difference, middle, x + 1, leaving)
-    prove (x + 1) * (length - drift) > difference * length
-    prove entering * difference <= middle * x
     prove leaving * difference < middle * (x + 1)
     cancels(near + far_out, far + near_out, sum * entry)
-    prove entering + leaving == (near + far_out) * length
+
+    // In a plane, the middle is halfway up from where the ray enters to where it leaves.
     prove (entering + leaving) * difference == middle * (2 * x + 1)
   }
 }

@@ -10,7 +10,6 @@ proof fn clear_line_clears_join(scene: Scene, ray: Ray, target: Cell, left: Cell
   (step, count) = (turn(scene, left, right), left_weight + right_weight)
   if left_weight > 0 and right_weight >= 0 and 0 < step < count {
     (a, b) = (place_of(scene, ray, left), place_of(scene, ray, right))
-    prove place_of(scene, ray, target) == (steps(ray, :ahead), steps(ray, :aside))
     turn_in_frame(scene, ray, target, right)
     turn_in_frame(scene, ray, left, target)
     turn_in_frame(scene, ray, left, right)
@@ -20,10 +19,7 @@ proof fn clear_line_clears_join(scene: Scene, ray: Ray, target: Cell, left: Cell
     prove level_toward(scene, ray, b.0, b.1) == level_of(scene, right)
     axis = axis_joining(a, b)
     stays_over_grid(scene, ray, axis, step)
-    if is_sight_along(:visible, scene, ray) {
-      prove ground(scene, ray, axis, step) is not none
-      prove not blocks(scene, ray, axis, step, 0)
-    }
+    if is_sight_along(:visible, scene, ray) { prove not blocks(scene, ray, axis, step, 0) }
   }
 }
 
@@ -78,11 +74,7 @@ spec fn handedness(ray: Ray) -> Int {
 
 proof fn turn_in_frame(scene: Scene, ray: Ray, a: Cell, b: Cell) {
   claim turn(scene, a, b)
-      == handedness(ray) * cross(place_of(scene, ray, a), place_of(scene, ray, b)) by {
-    cases ray.south.abs() > ray.east.abs()
-    cases ray.east < 0
-    cases ray.south < 0
-  }
+    == handedness(ray) * cross(place_of(scene, ray, a), place_of(scene, ray, b))
 }
 
 proof fn crosses_balance(ray: Ray, a: (Int, Int), b: (Int, Int), sign: Int) {
@@ -90,9 +82,7 @@ proof fn crosses_balance(ray: Ray, a: (Int, Int), b: (Int, Int), sign: Int) {
 
   spec end = (steps(ray, :ahead), steps(ray, :aside))
 
-  claim balances(ray, a, b, sign * cross(end, b), sign * cross(a, end), sign * cross(a, b)) by {
-    cases sign == 1
-  }
+  claim balances(ray, a, b, sign * cross(end, b), sign * cross(a, end), sign * cross(a, b))
 }
 
 proof fn join_is_ground(
@@ -117,10 +107,7 @@ proof fn join_is_ground(
   claim is_between(scene, ray, axis, step, a_level, b_level, b_weight)
 
   count = a_weight + b_weight
-  prove steps(ray, axis) == count by {
-    cases b.0 - a.0 + 1
-    cases b.1 - a.1 + 1
-  }
+  prove steps(ray, axis) == count
 
   line = match axis {
     :ahead => a.0
@@ -129,16 +116,13 @@ proof fn join_is_ground(
     :difference => a.0 - a.1
   }
 
-  prove line * count == step * count by { cases axis }
+  prove line * count == step * count
   cancels(line, step, count)
   (a_side, b_side) = if axis is :aside { (a.0, b.0) } else { (a.1, b.1) }
   prove side_crossed(ray, axis, step) == a_side * a_weight + b_side * b_weight
-  prove level_beside(scene, ray, axis, step, a_side) == a_level
-  prove level_beside(scene, ray, axis, step, b_side) == level_toward(scene, ray, b.0, b.1)
   if b_weight == 0 or b_side > a_side {
     crosses_at(scene, ray, axis, step, a_side, b_weight)
   } else {
-    prove b_side == a_side - 1
     crosses_at(scene, ray, axis, step, b_side, a_weight)
   }
 }

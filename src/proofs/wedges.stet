@@ -47,30 +47,9 @@ proof fn ray_touches_only_its_sector(scene: Scene, sector: Sector, ray: Ray, ste
   (length, drift) = (ray.length(), ray.drift())
   first_ahead = sector.border_length(sector.index)
   prove first_ahead >= 1 and sector.index * length <= drift * first_ahead
-  slope_is_at_least(drift, length, sector.index, first_ahead, step)
   next = sector.index + 1
   last_ahead = sector.border_length(next)
   prove last_ahead >= 1 and drift * last_ahead <= next * length
-  slope_is_at_most(drift, length, next, last_ahead, step)
-  edge = sector.frame.room(scene).beside
-  prove step * drift <= edge * length
-  prove sector.last_side(scene, step) == min(edge, (step * next).ceil_div(last_ahead))
-}
-
-proof fn slope_is_at_least(drift: Step, span: Step, across: Step, ahead: Int, step: Step) {
-  require ahead >= 1, drift * ahead >= across * span
-
-  claim step * across / ahead * span <= step * drift
-
-  mul_monotonic(step * across / ahead * ahead, step * across, span)
-  mul_monotonic(across * span, drift * ahead, step)
-}
-
-// A ray whose slope is at most `across / ahead` is never beyond that line's side, rounded up.
-proof fn slope_is_at_most(drift: Step, span: Step, across: Step, ahead: Int, step: Step) {
-  require ahead >= 1, drift * ahead <= across * span
-
-  claim step * drift <= (step * across).ceil_div(ahead) * span
 }
 
 proof fn run_bounds_ground(
@@ -183,7 +162,4 @@ proof fn is_no_farther(a: Int, a_count: Int, b: Int, b_count: Int, c: Int, c_cou
   require a * b_count <= b * a_count, b * c_count <= c * b_count
 
   claim a * c_count <= c * a_count
-
-  mul_monotonic(a * b_count, b * a_count, c_count)
-  mul_monotonic(b * c_count, c * b_count, a_count)
 }
