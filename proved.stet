@@ -242,7 +242,7 @@ pub proof fn nothing_is_seen_through_a_wall(
   right: Cell,
   bearing_count: Int,
 ) {
-  require can_observe(grid, observer), grid.has(target), grid.has(left), grid.has(right)
+  require can_observe(grid, observer), grid.has(target)
   require (left.column - right.column).abs() <= 1, (left.row - right.row).abs() <= 1
 
   claim if viewshed.sight(grid, observer, target) returns :visible {
