@@ -60,9 +60,9 @@ For a longer example that draws a map, build the demo: `stet build demo/main.ste
   `elevation_degrees`. Land beyond the grid isn't counted.
 - **Use one unit** for heights, spacing, eye height and radius. For finer answers, use centimeters.
   Cells needn't be square: `Spacing { east_west: 22, north_south: 31 }`.
-- **The ground** is a mesh that joins each cell's center to its four neighbors. A sight line is tested
-  wherever it crosses a column or a row, and clears ground that it only touches. An exactly diagonal
-  line passes between cells that meet only at a corner, so make a diagonal wall two cells thick.
+- **The ground** is a mesh that joins each cell's center to its eight neighbors. A sight line or a
+  bearing is tested wherever it crosses a join, and clears ground that it only touches. So a wall one
+  cell thick hides what's behind it, even where its cells meet only at their corners.
 - **Curvature** lowers each cell by distance² / (2 × radius), which is good for distances that are
   small beside the radius. `optical_earth_radius_meters` and `radio_earth_radius_meters` also allow
   for the air's refraction.
@@ -79,14 +79,15 @@ bench/main.stet on four cores. The larger grid needs about 700 MB.
 
 | Land | 1201 × 1201 | 3601 × 3601 |
 |-|-|-|
-| Hills | 0.4 to 0.5 s | 4 to 5 s |
-| Hills with scattered gaps | 0.6 to 0.9 s | 8 to 11 s |
-| Open sea | 0.5 to 1.7 s | 13 to 15 s |
-| One even slope, where little can be skipped | 2 to 7 s | 60 s |
+| Hills | 0.8 to 0.9 s | 9 to 10 s |
+| Hills with scattered gaps | 1.1 to 1.6 s | 17 to 23 s |
+| Open sea | 0.8 to 2.9 s | 36 to 37 s |
+| One even slope, where little can be skipped | 5 to 16 s | 170 s |
 
 At worst, the time grows with the number of cells times the grid's longer side. Missing data usually
 costs little, except on a very long and narrow grid: 100,000 × 8 cells with a missing border take
-20 to 35 s, and 14,400 × 100 with every other row missing about 25 s.
+about 90 s, and 14,400 × 100 with every other row missing about 15 s. A million bearings on the
+smaller grid take about 20 s.
 
 ## What's proved
 
@@ -95,16 +96,20 @@ limits above, and keep each height in its place. `view`, `sight` and `horizon` f
 input.
 
 src/geometry.stet defines the mesh and what blocks a line. In those terms, for `sight` and for every
-cell of a `view`, with any number of bearings:
+cell of a `view`, with any number of bearings that's allowed:
 
 - A cell is hidden exactly when it has a height and known ground rises above its sight line.
   Otherwise it's unknown if it has no height or the line crosses missing data, and visible if not.
 - Raising the eye leaves every visible cell visible.
 - Raising a hidden target by its extra height clears all known ground. With one unit less, the
   ground at the reported ridge still blocks it. `crosses_gap` is right too.
-- The ridge is where the known ground looks highest, or the farthest such place. Between two cells,
-  it's named as the higher, then the closer to the line, then the nearer to the eye.
+- The ridge is where the known ground looks highest, or the farthest such place. On a join, it's
+  named as the higher end, then the one closer to the crossing, then the one fewer columns plus rows
+  from the viewpoint, and last the more northern.
 - `view` and `sight` give the same answer, ridge and all. `sights` lists those answers row by row.
+- No cell is visible through a wall or across a band of missing cells. Wherever a visible cell's line
+  passes through a center or between two neighbors, diagonal ones too, they have heights and the
+  ground there isn't above the line. This claim has its own definition of a join.
 
 For `horizon` and the skyline, the proofs start from the sine and cosine of the bearing:
 
@@ -130,6 +135,9 @@ every bearing, and would be a panic.
 - The trigonometry: that the sine and cosine are those of the bearing, clockwise from north and less
   any whole turns, and that `atan2` gives the true elevation. Elevations match a model to 10⁻¹⁰
   degrees on bearings that a ray follows exactly, and to 0.1 degrees among cliffs on others.
+- That a ray runs within 0.03 degrees of its bearing, on the thinnest cells that a grid may have.
+- That a closed wall stands above level on every bearing, and that a closed band of missing cells
+  leaves no horizon `known`. Tests draw them in random shapes.
 - That the skyline and `horizon` give the very same floats for a bearing.
 - Which error a bad input gets.
 - That missing data doesn't make a view much slower. test/gaps.stet times seven kinds of gap on three
