@@ -14,6 +14,12 @@ None.
 7. The whole view says the same of a cell as asking about that cell alone.
 8. Nothing is seen through a wall, or across a band of missing cells, even where its cells touch only
    at their corners.
+9. A link is the same from either end. Swapping the ends, with their heights, keeps the verdict, the
+   gap and the margin, and swaps the two least heights.
+10. Each of a link's least heights leaves enough room over the known ground, as does any greater
+    height, and one unit less doesn't, unless it's 0.
+11. With no mast and a wavelength of 0, a link is clear, blocked or unknown just where its target is
+    visible, hidden or unknown. A hidden target's least mast is then its extra height.
 
 ## Other rules
 - The viewpoint's own cell is visible. A viewpoint with no height is refused, as is an eye below the
@@ -33,3 +39,10 @@ None.
 - Of two ridges or crests that look equally high, the farther is reported.
 - A bearing is followed to about a millionth of a cell for each cell of distance. That's within
   0.00003 degrees on square cells, and 0.03 degrees on the thinnest that a grid may have.
+- A link's tightest place is chosen by the rounded margin, so it isn't always where the room is
+  least by a fraction of a unit.
+- Where two diagonals cross at a link's tightest place, each has its own margin. The ends of both are
+  candidates for the name only if both have the least.
+- A link to a target with no height doesn't say whether it crosses a gap.
+- If a link has several bad values, the error is for the first of the observer, the mast, the
+  wavelength and the percentage. They're refused whatever the target is.
