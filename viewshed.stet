@@ -7,6 +7,8 @@ must only panic explicitly
 import ./src/bearing { heading_of }
 import ./src/grid as grids
 import ./src/horizon as horizons { is_horizon }
+import ./src/link as links
+import ./src/radio as radios
 import ./src/scene as scenes { Scene, can_observe }
 import ./src/sight as sights { is_sight_at }
 import ./src/view as views
@@ -25,6 +27,11 @@ pub type Crest = horizons.Crest
 pub type Horizon = horizons.Horizon
 pub type SkylinePoint = views.SkylinePoint
 pub type View = views.View
+pub type Radio = radios.Radio
+pub type RadioError = radios.RadioError
+pub type Verdict = links.Verdict
+pub type Clearance = links.Clearance
+pub type Link = links.Link
 
 // Values for `Observer.planet_radius`. The air bends light and radio waves toward the ground, which
 // is usually allowed for by making the Earth 7/6 or 4/3 of its real size.
@@ -74,4 +81,13 @@ pub fn horizon(grid: Grid, observer: Observer, bearing_degrees: F64) -> Horizon 
   scene = Scene.new(grid, observer)
   if not bearing_degrees.is_finite() { fail :bearing_not_finite }
   horizons.look_toward(scene, bearing_degrees)
+}
+
+// Plans a radio link from the eye to the top of a mast on the target. A target that's outside the
+// grid, or has no height, is unknown.
+pub fn link(grid: Grid, observer: Observer, target: Cell, radio: Radio) -> Link
+    fails ViewError | RadioError {
+  scene = Scene.new(grid, observer)
+  radios.check(radio)
+  links.plan(scene, target, radio)
 }

@@ -87,6 +87,15 @@ pub spec fn Crossing.is_under(self, scene: Scene, ray: Ray) -> Bool {
   1 <= @step < steps(ray, @axis) and ground(scene, ray, @axis, @step) == @rise
 }
 
+// Returns none if the ground at that step is missing or outside the grid.
+pub fn Ray.crossing(self, scene: Scene, axis: Axis, step: AxisStep) -> Crossing? {
+  proved require 1 <= step < @span(axis)
+
+  Straddle { before, after, weight } = @straddle(scene, axis, step)
+  (start, end) = (try scene.level(before), try scene.level(after))
+  Crossing { axis, step, rise: start * (@span(axis) - weight) + end * weight }
+}
+
 // Whether `a` looks higher from the eye than `b`, or looks as high and is farther away.
 pub inline fn Ray.outranks(self, a: Crossing, b: Crossing) -> Bool {
   lead = a.rise * b.step - b.rise * a.step

@@ -5,12 +5,6 @@ const at_corner = Observer { viewpoint: Cell { column: 0, row: 0 }, eye_height: 
 
 fn land(rows: [List<i32?>]) -> Grid { Grid.from_rows(rows, Spacing.square(1)) }
 
-fn Ray.crossing(self, scene: Scene, axis: Axis, step: AxisStep) -> Crossing {
-  Straddle { before, after, weight } = @straddle(scene, axis, step)
-  (some(start), some(end)) = (scene.level(before), scene.level(after)) else panic("it's known")
-  Crossing { axis, step, rise: start * (@span(axis) - weight) + end * weight }
-}
-
 test "the ground between two cells is interpolated" {
   grid = land([[0, 30, 0, 0], [0, 60, 0, 0]])
   scene = Scene.new(grid, at_corner)
@@ -51,7 +45,7 @@ test "a ridge is the higher cell beside the crossing, or else the closer" {
   grid = land([[0, 5, 0, 0], [0, southern_height, 0, 0]])
   scene = Scene.new(grid, at_corner)
   ray = Ray { east: 3, south: 1 }
-  expect ray.ridge(scene, ray.crossing(scene, :ahead, 1)) == Cell { column: 1, row }
+  expect ray.ridge(scene, try ray.crossing(scene, :ahead, 1)) == Cell { column: 1, row }
 }
 
 test "of two equally high cells, the closer to the line is named, or midway the nearer to the eye" {
@@ -59,5 +53,5 @@ test "of two equally high cells, the closer to the line is named, or midway the 
   scene = Scene.new(grid, at_corner)
   ray = Ray { east: 4, south: 1 }
   (column, row) = each((1, 0), (2, 0), (3, 1))
-  expect ray.ridge(scene, ray.crossing(scene, :ahead, column)) == Cell { column, row }
+  expect ray.ridge(scene, try ray.crossing(scene, :ahead, column)) == Cell { column, row }
 }

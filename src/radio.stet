@@ -1,0 +1,68 @@
+// What a radio link asks of the land: room below its line, for part of the first Fresnel zone.
+
+import big { Integer }
+import ./ray { Axis, AxisStep, Ray }
+import ./scene { Scene }
+
+const max_mast_height = 100_000_000_000
+const max_wavelength = 1_000_000_000_000
+
+pub data Radio {
+  // How far the link's end is above the target's ground, in the grid's unit.
+  mast_height: Int,
+  // In millionths of the grid's unit. Zero stands for light.
+  wavelength_millionths: Int,
+  // How much of the zone's radius has to be free.
+  zone_percentage: Int = 60,
+}
+
+pub type RadioError =
+  | mast_height_out_of_range
+  | wavelength_out_of_range
+  | zone_percentage_out_of_range
+
+pub RadioError is Shown {
+  fn text(self) -> Text {
+    match self {
+      :mast_height_out_of_range => "the mast's height must be from 0 to {max_mast_height}"
+      :wavelength_out_of_range => "the wavelength must be from 0 to {max_wavelength} millionths"
+      :zone_percentage_out_of_range => "the percentage of the zone must be from 0 to 100"
+    }
+  }
+}
+
+pub fn check(radio: Radio) fails RadioError {
+  if not 0 <= radio.mast_height <= max_mast_height { fail :mast_height_out_of_range }
+  if not 0 <= radio.wavelength_millionths <= max_wavelength { fail :wavelength_out_of_range }
+  if not 0 <= radio.zone_percentage <= 100 { fail :zone_percentage_out_of_range }
+}
+
+// The room that's needed at a crossing, in levels times the ray's span, like a `Crossing`'s rise.
+// The room that's there is a whole number of those, so rounding this up changes no comparison.
+pub fn room_needed(scene: Scene, ray: Ray, radio: Radio, axis: Axis, step: AxisStep) -> i128 {
+  // The distance is a square root inside another, so only the room's fourth power is whole. It can
+  // take over 400 bits.
+  east = i128(ray.east * scene.grid.spacing.east_west)
+  south = i128(ray.south * scene.grid.spacing.north_south)
+  scale = i128(scene.levels_per_unit * radio.zone_percentage)
+  spread = i128(radio.wavelength_millionths) * (step * (ray.span(axis) - step))
+  factor = Integer.from_i128(scale * scale).mul(Integer.from_i128(spread))
+  power = factor.mul(factor).mul(Integer.from_i128(east * east + south * south))
+  root = fourth_root_up(power).to_i128() else never
+
+  // This is 100 for the percentage, times the square root of a million for the wavelength.
+  (root + 99_999) / 100_000
+}
+
+fn fourth_root_up(power: Integer) -> Integer {
+  // The library's square root isn't proved, so it's only taken as a guess.
+  var root = power.magnitude.sqrt().sqrt().to_integer()
+  while fourth_power(root).compare(power) > 0 { root = root.sub_int(1) }
+  while fourth_power(root).compare(power) < 0 { root = root.add_int(1) }
+  root
+}
+
+fn fourth_power(number: Integer) -> Integer {
+  square = number.mul(number)
+  square.mul(square)
+}

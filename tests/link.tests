@@ -1,0 +1,102 @@
+// Radio links whose answers were worked out by hand.
+
+import viewshed { Cell, Clearance, Grid, Link, Observer, Radio, Verdict, link }
+import ./lands { at_corner, cell, land }
+
+fn radio(mast_height: Int, wavelength_millionths: Int) -> Radio {
+  Radio { mast_height, wavelength_millionths }
+}
+
+// The link from the northwest corner to the southeast.
+fn across(grid: Grid, eye_height: Int, far_end: Radio) -> Link {
+  link(grid, at_corner(eye_height), cell(grid.columns - 1, grid.rows - 1), far_end)
+}
+
+fn answer(verdict: Verdict, crosses_gap: Bool = false) -> Link {
+  Link { verdict, clearance: Clearance { crosses_gap } }
+}
+
+test "exactly the room that's needed is enough" {
+  grid = land([[0, 0, 20, 0, 0]], 1000)
+  expect across(grid, 19, radio(19, 25_000)) == answer(:blocked)
+  expect across(grid, 20, radio(20, 25_000)) == answer(:grazing)
+  expect across(grid, 23, radio(23, 25_000)) == answer(:clear)
+  expect across(grid, 23, radio(23, 25_001)) == answer(:grazing)
+  whole_zone = Radio { ..radio(23, 25_000), zone_percentage: 100 }
+  expect across(grid, 23, whole_zone) == answer(:grazing)
+}
+
+test "the Earth's bulge takes the room of a long link" {
+  grid = land([List.filled(1001, 0)], 30)
+  expect across(grid, 20, radio(20, 51_688)) == answer(:clear)
+  observer = Observer { ..at_corner(20), planet_radius: 8_494_666 }
+  expect link(grid, observer, cell(1000, 0), radio(20, 51_688)) == answer(:grazing)
+}
+
+test "a link across a gap is unknown, unless known ground is already in the way" {
+  (height, expected) = each(
+    (i32(0), answer(:unknown, true)),
+    (i32(20), answer(:grazing, true)),
+    (i32(30), answer(:blocked, true)),
+  )
+
+  expect across(land([[0, none, height, 0, 0]], 1000), 22, radio(22, 25_000)) == expected
+}
+
+test "a link over nothing but a gap is unknown" {
+  expect across(land([[0, none, 0]], 1000), 22, radio(22, 25_000)) == answer(:unknown, true)
+}
+
+test "two cells that touch at a corner block a link between them" {
+  expect across(land([[0, 1000], [1000, 0]], 30), 2, radio(0, 0)) == answer(:blocked)
+}
+
+test "one millionth more of a huge wavelength is too much" {
+  grid = land([[0, 0, 0]], 500_000_000)
+  expect across(grid, 3_000_000, radio(3_000_000, 100_000_000_000)) == answer(:clear)
+  expect across(grid, 3_000_000, radio(3_000_000, 100_000_000_001)) == answer(:grazing)
+}
+
+fn link_in_short_row(column: Int, far_end: Radio) -> Link {
+  link(land([[0, 5, none]], 1000), at_corner(2), cell(column, 0), far_end)
+}
+
+test "a link that crosses no join is clear" {
+  expect link_in_short_row(each(0, 1), radio(2, 1_000_000)) == answer(:clear)
+}
+
+test "a link to a target with no height is unknown, with nothing more" {
+  column = each(2, 3, -1, Int.min_value(), Int.max_value())
+  expect link_in_short_row(column, radio(2, 1_000_000))
+    == Link { verdict: :unknown, clearance: none }
+}
+
+test "a bad mast, wavelength or percentage is refused, whatever the target" {
+  column = each(0..4)
+  for mast_height in [-1, 100_000_000_001, Int.min_value(), Int.max_value()] {
+    expect link_in_short_row(column, radio(mast_height, 1_000_000)) fails :mast_height_out_of_range
+  }
+
+  for wavelength in [-1, 1_000_000_000_001, Int.min_value(), Int.max_value()] {
+    expect link_in_short_row(column, radio(2, wavelength)) fails :wavelength_out_of_range
+  }
+
+  for zone_percentage in [-1, 101, Int.min_value(), Int.max_value()] {
+    far_end = Radio { ..radio(2, 1_000_000), zone_percentage }
+    expect link_in_short_row(column, far_end) fails :zone_percentage_out_of_range
+  }
+}
+
+test "a bad observer is refused as for a sight line, before a bad radio" {
+  grid = land([[0, 5, none]], 1000)
+  (target, far_end) = (cell(1, 0), radio(each(2, -1), 0))
+  outside = Observer { viewpoint: cell(3, 0), eye_height: 2 }
+  expect link(grid, outside, target, far_end) fails :viewpoint_outside_grid
+  in_gap = Observer { viewpoint: cell(2, 0), eye_height: 2 }
+  expect link(grid, in_gap, target, far_end) fails :viewpoint_has_no_height
+  expect link(grid, at_corner(-1), target, far_end) fails :eye_height_out_of_range
+  no_planet = Observer { ..at_corner(2), planet_radius: 0 }
+  expect link(grid, no_planet, target, far_end) fails :radius_out_of_range
+  small_planet = Observer { ..at_corner(2), planet_radius: 100 }
+  expect link(grid, small_planet, target, far_end) fails :grid_larger_than_planet
+}
