@@ -30,6 +30,7 @@ pub type View = views.View
 pub type Radio = radios.Radio
 pub type RadioError = radios.RadioError
 pub type Verdict = links.Verdict
+pub type Pinch = links.Pinch
 pub type Clearance = links.Clearance
 pub type Link = links.Link
 

@@ -2,7 +2,7 @@
 
 import ./grid { Cell }
 import ./radio as radios { Radio, room_needed }
-import ./ray { Axis, AxisStep, Ray }
+import ./ray { Axis, AxisStep, Ray, is_preferred }
 import ./scene { Level, Scene }
 import ./sight { ray_to }
 
@@ -19,13 +19,24 @@ pub type Verdict =
 // There's no clearance if the target is outside the grid or has no height.
 pub data Link { verdict: Verdict, clearance: Clearance? }
 
-pub data Clearance { crosses_gap: Bool }
+pub data Clearance {
+  // If this is true, missing ground might leave less room than the rest of these say.
+  crosses_gap: Bool,
+  // This is none if the line crosses no known ground.
+  tightest: Pinch?,
+}
+
+// The margin is the room there less the room that's needed, rounded down to a whole unit.
+pub data Pinch { margin: Int, place: Cell }
 
 // The line to the top of the mast, over a target whose ground is at `target_level`.
 data Line { ray: Ray, radio: Radio, target_level: Level }
 
+// A crossing of known ground.
+data Spot { axis: Axis, step: AxisStep, pinch: Pinch }
+
 // All that matters of the crossings that have been looked at.
-data Findings { is_blocked: Bool = false, is_grazing: Bool = false, crosses_gap: Bool = false }
+data Findings { is_blocked: Bool = false, crosses_gap: Bool = false, tightest: Spot? = none }
 
 pub fn plan(scene: Scene, target: Cell, radio: Radio) -> Link {
   target_level = scene.level(target) else return Link { verdict: :unknown, clearance: none }
@@ -35,12 +46,13 @@ pub fn plan(scene: Scene, target: Cell, radio: Radio) -> Link {
     for step in 1..line.ray.span(axis) { findings.add(scene, line, axis, step) }
   }
 
-  Link { verdict: findings.verdict(), clearance: Clearance { crosses_gap: findings.crosses_gap } }
+  clearance = Clearance { crosses_gap: findings.crosses_gap, tightest: findings.tightest?.pinch }
+  Link { verdict: findings.verdict(), clearance }
 }
 
 fn Findings.verdict(self) -> Verdict {
   if @is_blocked { return :blocked }
-  if @is_grazing { return :grazing }
+  if @tightest is some(spot) and spot.pinch.margin < 0 { return :grazing }
   if @crosses_gap { :unknown } else { :clear }
 }
 
@@ -57,5 +69,22 @@ fn Findings.add(edit self, scene: Scene, line: Line, axis: Axis, step: AxisStep)
   room = (target_level + radio.mast_height * unit) * step - crossing.rise
   spare = room - room_needed(scene, ray, radio, axis, step)
   if room < 0 { @is_blocked = true }
-  if spare < 0 { @is_grazing = true }
+
+  margin = Int(spare.floor_div(unit * ray.span(axis)))
+  spot = Spot { axis, step, pinch: Pinch { margin, place: ray.ridge(scene, crossing) } }
+  if @tightest is some(tightest) and not is_tighter(scene, ray, spot, tightest) { return }
+  @tightest = spot
+}
+
+// Whether `a` has less margin than `b`, or else is nearer the middle, or else is farther away.
+fn is_tighter(scene: Scene, ray: Ray, a: Spot, b: Spot) -> Bool {
+  if a.pinch.margin != b.pinch.margin { return a.pinch.margin < b.pinch.margin }
+  (a_span, b_span) = (ray.span(a.axis), ray.span(b.axis))
+  (a_along, b_along, whole) = (a.step * b_span, b.step * a_span, a_span * b_span)
+  (a_off, b_off) = ((2 * a_along - whole).abs(), (2 * b_along - whole).abs())
+  if a_off != b_off { return a_off < b_off }
+  if a_along != b_along { return a_along > b_along }
+
+  // Two joins meet only at a cell's center, or midway between four cells, which are equally close.
+  is_preferred(scene, a.pinch.place, b.pinch.place)
 }

@@ -114,6 +114,11 @@ pub fn Ray.ridge(self, scene: Scene, crossing: Crossing) -> Cell {
   if rank(scene, after, weight) > rank(scene, before, before_weight) { after } else { before }
 }
 
+// Whether `a` is a better name than `b`, for a crossing that's equally close to both.
+pub fn is_preferred(scene: Scene, a: Cell, b: Cell) -> Bool {
+  rank(scene, a, 0) > rank(scene, b, 0)
+}
+
 // A cell is a better name for a crossing if it's higher, then closer to it, then fewer columns plus
 // rows from the viewpoint, and last more northern.
 fn rank(scene: Scene, cell: Cell, weight: Int) -> (i32, Int, Int, Int) {
