@@ -24,6 +24,10 @@ pub data Clearance {
   crosses_gap: Bool,
   // This is none if the line crosses no known ground.
   tightest: Pinch?,
+  // The lowest heights that leave enough room over all known ground, each with the other end as it
+  // was given. They may be above the limits for a mast and an eye.
+  least_mast_height: Int,
+  least_eye_height: Int,
 }
 
 // The margin is the room there less the room that's needed, rounded down to a whole unit.
@@ -36,7 +40,13 @@ data Line { ray: Ray, radio: Radio, target_level: Level }
 data Spot { axis: Axis, step: AxisStep, pinch: Pinch }
 
 // All that matters of the crossings that have been looked at.
-data Findings { is_blocked: Bool = false, crosses_gap: Bool = false, tightest: Spot? = none }
+data Findings {
+  is_blocked: Bool = false,
+  crosses_gap: Bool = false,
+  tightest: Spot? = none,
+  least_mast_height: Int = 0,
+  least_eye_height: Int = 0,
+}
 
 pub fn plan(scene: Scene, target: Cell, radio: Radio) -> Link {
   target_level = scene.level(target) else return Link { verdict: :unknown, clearance: none }
@@ -46,7 +56,14 @@ pub fn plan(scene: Scene, target: Cell, radio: Radio) -> Link {
     for step in 1..line.ray.span(axis) { findings.add(scene, line, axis, step) }
   }
 
-  clearance = Clearance { crosses_gap: findings.crosses_gap, tightest: findings.tightest?.pinch }
+  Findings { crosses_gap, tightest, least_mast_height, least_eye_height, .. } = findings
+  clearance = Clearance {
+    crosses_gap,
+    tightest: tightest?.pinch,
+    least_mast_height,
+    least_eye_height,
+  }
+
   Link { verdict: findings.verdict(), clearance }
 }
 
@@ -70,7 +87,14 @@ fn Findings.add(edit self, scene: Scene, line: Line, axis: Axis, step: AxisStep)
   spare = room - room_needed(scene, ray, radio, axis, step)
   if room < 0 { @is_blocked = true }
 
-  margin = Int(spare.floor_div(unit * ray.span(axis)))
+  // Moving one end moves the line by less, the farther the crossing is from that end.
+  span = ray.span(axis)
+  mast_height = radio.mast_height - spare.floor_div(unit * step)
+  eye_height = scene.observer.eye_height - spare.floor_div(unit * (span - step))
+  if mast_height > @least_mast_height { @least_mast_height = Int(mast_height) }
+  if eye_height > @least_eye_height { @least_eye_height = Int(eye_height) }
+
+  margin = Int(spare.floor_div(unit * span))
   spot = Spot { axis, step, pinch: Pinch { margin, place: ray.ridge(scene, crossing) } }
   if @tightest is some(tightest) and not is_tighter(scene, ray, spot, tightest) { return }
   @tightest = spot

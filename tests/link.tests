@@ -12,44 +12,59 @@ fn across(grid: Grid, eye_height: Int, far_end: Radio) -> Link {
   link(grid, at_corner(eye_height), cell(grid.columns - 1, grid.rows - 1), far_end)
 }
 
-fn answer(verdict: Verdict, margin: Int, place: Cell, crosses_gap: Bool = false) -> Link {
-  Link { verdict, clearance: Clearance { crosses_gap, tightest: Pinch { margin, place } } }
+// `least` is the least mast, and then the least eye height.
+fn answer(
+  verdict: Verdict,
+  margin: Int,
+  place: Cell,
+  least: (Int, Int),
+  crosses_gap: Bool = false,
+) -> Link {
+  (least_mast_height, least_eye_height) = least
+  tightest = Pinch { margin, place }
+  Link {
+    verdict,
+    clearance: Clearance { crosses_gap, tightest, least_mast_height, least_eye_height },
+  }
 }
 
 fn over_no_ground(verdict: Verdict, crosses_gap: Bool) -> Link {
-  Link { verdict, clearance: Clearance { crosses_gap, tightest: none } }
+  clearance = Clearance { crosses_gap, tightest: none, least_mast_height: 0, least_eye_height: 0 }
+  Link { verdict, clearance }
 }
 
 test "exactly the room that's needed is enough" {
   grid = land([[0, 0, 20, 0, 0]], 1000)
-  expect across(grid, 19, radio(19, 25_000)) == answer(:blocked, -4, cell(2, 0))
-  expect across(grid, 20, radio(20, 25_000)) == answer(:grazing, -3, cell(2, 0))
-  expect across(grid, 23, radio(23, 25_000)) == answer(:clear, 0, cell(2, 0))
-  expect across(grid, 23, radio(23, 25_001)) == answer(:grazing, -1, cell(2, 0))
+  expect across(grid, 19, radio(19, 25_000)) == answer(:blocked, -4, cell(2, 0), (27, 27))
+  expect across(grid, 20, radio(20, 25_000)) == answer(:grazing, -3, cell(2, 0), (26, 26))
+  expect across(grid, 23, radio(23, 25_000)) == answer(:clear, 0, cell(2, 0), (23, 23))
+  expect across(grid, 23, radio(23, 25_001)) == answer(:grazing, -1, cell(2, 0), (24, 24))
   whole_zone = Radio { ..radio(23, 25_000), zone_percentage: 100 }
-  expect across(grid, 23, whole_zone) == answer(:grazing, -2, cell(2, 0))
+  expect across(grid, 23, whole_zone) == answer(:grazing, -2, cell(2, 0), (27, 27))
 }
 
-test "a link has the same margin and place from either end" {
+// The hill at (1, 0) decides the least height at the far end, though it isn't the tightest place.
+test "a link is the same from either end, with the least heights swapped" {
   grid = land([[0, 24, 0, 0, 0, 18, 0, 0, 0, 0, 0]], 1000)
-  expect across(grid, 30, radio(20, 125_000)) == answer(:grazing, -4, cell(5, 0))
+  expect across(grid, 30, radio(20, 125_000)) == answer(:grazing, -4, cell(5, 0), (34, 38))
   opposite = Observer { viewpoint: cell(10, 0), eye_height: 20 }
-  expect link(grid, opposite, cell(0, 0), radio(30, 125_000)) == answer(:grazing, -4, cell(5, 0))
+  expect link(grid, opposite, cell(0, 0), radio(30, 125_000))
+    == answer(:grazing, -4, cell(5, 0), (38, 34))
 }
 
 test "the Earth's bulge takes the room of a long link" {
   grid = land([List.filled(1001, 0)], 30)
-  expect across(grid, 20, radio(20, 51_688)) == answer(:clear, 8, cell(500, 0))
+  expect across(grid, 20, radio(20, 51_688)) == answer(:clear, 8, cell(500, 0), (7, 7))
   observer = Observer { ..at_corner(20), planet_radius: 8_494_666 }
   expect link(grid, observer, cell(1000, 0), radio(20, 51_688))
-    == answer(:grazing, -6, cell(500, 0))
+    == answer(:grazing, -6, cell(500, 0), (31, 31))
 }
 
 test "a link across a gap is unknown, unless known ground is already in the way" {
   (height, expected) = each(
-    (i32(0), answer(:unknown, 19, cell(2, 0), true)),
-    (i32(20), answer(:grazing, -1, cell(2, 0), true)),
-    (i32(30), answer(:blocked, -11, cell(2, 0), true)),
+    (i32(0), answer(:unknown, 19, cell(2, 0), (0, 0), true)),
+    (i32(20), answer(:grazing, -1, cell(2, 0), (24, 24), true)),
+    (i32(30), answer(:blocked, -11, cell(2, 0), (44, 44), true)),
   )
 
   expect across(land([[0, none, height, 0, 0]], 1000), 22, radio(22, 25_000)) == expected
@@ -61,36 +76,47 @@ test "a link over nothing but a gap is unknown" {
 
 test "two cells that touch at a corner block a link between them" {
   expect across(land([[0, 1000], [1000, 0]], 30), 2, radio(0, 0))
-    == answer(:blocked, -999, cell(1, 0))
+    == answer(:blocked, -999, cell(1, 0), (1998, 2000))
 }
 
 test "where two diagonals tie, the place is named from the ends of both" {
   grid = land([[0, 0, 0, 0], [0, 0, 0, 0]], 30)
-  expect across(grid, 2, radio(2, 1_000_000)) == answer(:grazing, -1, cell(1, 0))
+  expect across(grid, 2, radio(2, 1_000_000)) == answer(:grazing, -1, cell(1, 0), (5, 5))
   opposite = Observer { viewpoint: cell(3, 1), eye_height: 2 }
-  expect link(grid, opposite, cell(0, 0), radio(2, 1_000_000)) == answer(:grazing, -1, cell(2, 1))
+  expect link(grid, opposite, cell(0, 0), radio(2, 1_000_000))
+    == answer(:grazing, -1, cell(2, 1), (5, 5))
 }
 
 // Midway, the line is at 11 and one diagonal at 2.5. The other, which has the highest end, is at
 // 2.5 in the first grid and at 2 in the second.
 test "a diagonal only offers its ends as names if it has the least margin" {
   tied = land([[0, 4, 3, 0], [0, 2, 1, 0]])
-  expect across(tied, 12, radio(10, 0)) == answer(:clear, 8, cell(1, 0))
+  expect across(tied, 12, radio(10, 0)) == answer(:clear, 8, cell(1, 0), (0, 1))
   apart = land([[0, 4, 3, 0], [0, 2, 0, 0]])
-  expect across(apart, 12, radio(10, 0)) == answer(:clear, 8, cell(2, 0))
+  expect across(apart, 12, radio(10, 0)) == answer(:clear, 8, cell(2, 0), (0, 1))
 }
 
 // The line climbs from 10 to 11, so the room is least at the first of the three cells.
 test "of crossings with one margin, the tightest is nearest the middle, and then the farther" {
-  expect across(land([[0, 0, 0, 0, 0]]), 10, radio(11, 0)) == answer(:clear, 10, cell(2, 0))
-  expect across(land([[0, 0, -1, 0, 0]]), 10, radio(11, 0)) == answer(:clear, 10, cell(3, 0))
+  expect across(land([[0, 0, 0, 0, 0]]), 10, radio(11, 0)) == answer(:clear, 10, cell(2, 0), (0, 0))
+  expect across(land([[0, 0, -1, 0, 0]]), 10, radio(11, 0))
+    == answer(:clear, 10, cell(3, 0), (0, 0))
 }
 
 test "one millionth more of a huge wavelength is too much" {
   grid = land([[0, 0, 0]], 500_000_000)
-  expect across(grid, 3_000_000, radio(3_000_000, 100_000_000_000)) == answer(:clear, 0, cell(1, 0))
+  expect across(grid, 3_000_000, radio(3_000_000, 100_000_000_000))
+    == answer(:clear, 0, cell(1, 0), (3_000_000, 3_000_000))
   expect across(grid, 3_000_000, radio(3_000_000, 100_000_000_001))
-    == answer(:grazing, -1, cell(1, 0))
+    == answer(:grazing, -1, cell(1, 0), (3_000_001, 3_000_001))
+}
+
+test "a least height may be above the limit for a mast or an eye" {
+  var heights: List<i32?> = List.filled(101, i32.min_value())
+  (heights[1], heights[99]) = (i32.max_value(), i32.max_value())
+  cliff = (1 << 32) - 1
+  expect across(land([heights]), 0, radio(0, 0))
+    == answer(:blocked, -cliff, cell(99, 0), (100 * cliff, 100 * cliff))
 }
 
 fn link_in_short_row(column: Int, far_end: Radio) -> Link {
