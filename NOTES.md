@@ -1,7 +1,11 @@
 # Notes
 
 ## Open questions about the spec
-None.
+- Should a join that a link runs along count too? A link is tested where it crosses a join, so between
+  two centers on an exact row, column or diagonal, the ground that it follows isn't tested. On a
+  diagonal, only the other diagonal of each square is. That never matters to a sight line, but a link
+  needs the most room midway: one between the two peaks of [[9, 0], [0, 9]], with no masts, has 9
+  units of room, though it lies on their join.
 
 ## Rules that must always hold
 1. A cell is called visible only if all the ground on the way to it is known, and none of it rises

@@ -79,6 +79,11 @@ test "two cells that touch at a corner block a link between them" {
     == answer(:blocked, -999, cell(1, 0), (1998, 2000))
 }
 
+test "a link that runs along a diagonal is only tested against the one that it crosses" {
+  expect across(land([[9, 0], [0, 9]]), 0, radio(0, 0)) == answer(:clear, 9, cell(1, 0), (0, 0))
+  expect across(land([[9, none], [0, 9]]), 0, radio(0, 0)) == over_no_ground(:unknown, true)
+}
+
 test "where two diagonals tie, the place is named from the ends of both" {
   grid = land([[0, 0, 0, 0], [0, 0, 0, 0]], 30)
   expect across(grid, 2, radio(2, 1_000_000)) == answer(:grazing, -1, cell(1, 0), (5, 5))

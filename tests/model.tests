@@ -6,13 +6,13 @@ import ./lands { at_corner, cell, cells_of, random_world }
 
 // A place `move / moves` of the way along a sight line, with the cells that hold it up. Their
 // weights add up to `moves`.
-data Point { move: Int, moves: Int, supports: List<(Cell, Int)> }
+pub data Point { move: Int, moves: Int, supports: List<(Cell, Int)> }
 
 // Joins lie along the lines on which `a × column + b × row` is a whole number.
 const line_kinds = [(1, 0), (0, 1), (1, 1), (1, -1)]
 
 // A place that's on several joins has a point for each.
-fn points_between(grid: Grid, start: Cell, end: Cell) -> List<Point> {
+pub fn points_between(grid: Grid, start: Cell, end: Cell) -> List<Point> {
   var moves = 1, points = List<Point>()
   for (a, b) in line_kinds {
     lines = max(1, (a * (end.column - start.column) + b * (end.row - start.row)).abs())
@@ -48,7 +48,7 @@ pub fn altitude(grid: Grid, observer: Observer, at: Cell, lift: Int) -> Int? {
   2 * radius * height - x * x - y * y
 }
 
-fn is_known(grid: Grid, point: Point) -> Bool {
+pub fn is_known(grid: Grid, point: Point) -> Bool {
   point.supports.all(((near, _)) => grid.height(near) is not none)
 }
 
