@@ -1,7 +1,7 @@
 // Whether the line from the eye to the top of a mast has room for a radio link.
 
 import ./grid { Cell }
-import ./radio as radios { Radio, room_needed }
+import ./radio as radios { Radio, is_allowed, room_needed }
 import ./ray { Axis, AxisStep, Ray, is_preferred }
 import ./scene { Level, Scene }
 import ./sight { ray_to }
@@ -49,6 +49,8 @@ data Findings {
 }
 
 pub fn plan(scene: Scene, target: Cell, radio: Radio) -> Link {
+  proved require is_allowed(radio)
+
   target_level = scene.level(target) else return Link { verdict: :unknown, clearance: none }
   line = Line { ray: ray_to(scene, target), radio, target_level }
   var findings = Findings {}
@@ -76,6 +78,8 @@ fn Findings.verdict(self) -> Verdict {
 // Takes one crossing into account. Unlike a sight line, a link can't go by the steepest ground
 // alone, since the room that it needs changes along the way.
 fn Findings.add(edit self, scene: Scene, line: Line, axis: Axis, step: AxisStep) {
+  proved require is_allowed(line.radio), 1 <= step < line.ray.span(axis)
+
   Line { ray, radio, target_level } = line
   crossing = ray.crossing(scene, axis, step) else {
     @crosses_gap = true

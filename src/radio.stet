@@ -1,6 +1,10 @@
 // What a radio link asks of the land: room below its line, for part of the first Fresnel zone.
 
 import big { Integer }
+import ./fresnel {
+  fourth, fourth_grows, least_room, least_root, least_root_is_least, is_zone_power, zone_is_bounded,
+  zone_power,
+}
 import ./ray { Axis, AxisStep, Ray }
 import ./scene { Scene }
 
@@ -31,7 +35,16 @@ pub RadioError is Shown {
   }
 }
 
+// The limits that README.md promises are written out, so that they don't follow the constants.
+pub spec fn is_allowed(radio: Radio) -> Bool {
+  0 <= radio.mast_height <= 100_000_000_000
+    and 0 <= radio.wavelength_millionths <= 1_000_000_000_000
+    and 0 <= radio.zone_percentage <= 100
+}
+
 pub fn check(radio: Radio) fails RadioError {
+  claim succeeds == is_allowed(radio)
+
   if not 0 <= radio.mast_height <= max_mast_height { fail :mast_height_out_of_range }
   if not 0 <= radio.wavelength_millionths <= max_wavelength { fail :wavelength_out_of_range }
   if not 0 <= radio.zone_percentage <= 100 { fail :zone_percentage_out_of_range }
@@ -40,6 +53,11 @@ pub fn check(radio: Radio) fails RadioError {
 // The room that's needed at a crossing, in levels times the ray's span, like a `Crossing`'s rise.
 // The room that's there is a whole number of those, so rounding this up changes no comparison.
 pub fn room_needed(scene: Scene, ray: Ray, radio: Radio, axis: Axis, step: AxisStep) -> i128 {
+  proved require is_allowed(radio), 1 <= step < ray.span(axis)
+
+  claim result == least_room(scene, ray, radio, axis, step)
+  claim result <= (1 << 58) * scene.levels_per_unit
+
   // The distance is a square root inside another, so only the room's fourth power is whole. It can
   // take over 400 bits.
   east = i128(ray.east * scene.grid.spacing.east_west)
@@ -48,6 +66,9 @@ pub fn room_needed(scene: Scene, ray: Ray, radio: Radio, axis: Axis, step: AxisS
   spread = i128(radio.wavelength_millionths) * (step * (ray.span(axis) - step))
   factor = Integer.from_i128(scale * scale).mul(Integer.from_i128(spread))
   power = factor.mul(factor).mul(Integer.from_i128(east * east + south * south))
+  proof is_zone_power(scene, ray, radio, axis, step, east, south, scale, spread, factor.value())
+  prove power.value() == zone_power(scene, ray, radio, axis, step)
+  proof zone_is_bounded(scene, ray, radio, axis, step)
   root = fourth_root_up(power).to_i128() else never
 
   // This is 100 for the percentage, times the square root of a million for the wavelength.
@@ -55,14 +76,34 @@ pub fn room_needed(scene: Scene, ray: Ray, radio: Radio, axis: Axis, step: AxisS
 }
 
 fn fourth_root_up(power: Integer) -> Integer {
+  proved require power.value() >= 0
+
+  claim result.value() == least_root(power.value())
+
   // The library's square root isn't proved, so it's only taken as a guess.
   var root = power.magnitude.sqrt().sqrt().to_integer()
-  while fourth_power(root).compare(power) > 0 { root = root.sub_int(1) }
-  while fourth_power(root).compare(power) < 0 { root = root.add_int(1) }
+  while fourth_power(root).compare(power) > 0 {
+    invariant root.value() >= 0
+    decreases root.value()
+
+    root = root.sub_int(1)
+  }
+
+  proof fourth_grows(least_root(power.value()), root.value())
+  while fourth_power(root).compare(power) < 0 {
+    invariant 0 <= root.value() <= least_root(power.value())
+    decreases least_root(power.value()) - root.value()
+
+    root = root.add_int(1)
+  }
+
+  proof least_root_is_least(power.value(), root.value())
   root
 }
 
 fn fourth_power(number: Integer) -> Integer {
+  claim result.value() == fourth(number.value())
+
   square = number.mul(number)
   square.mul(square)
 }
