@@ -7,8 +7,8 @@ must only panic explicitly
 import ./src/bearing { heading_of }
 import ./src/grid as grids
 import ./src/horizon as horizons { is_horizon }
-import ./src/link as links
-import ./src/radio as radios
+import ./src/link as links { is_link_to }
+import ./src/radio as radios { is_allowed }
 import ./src/scene as scenes { Scene, can_observe }
 import ./src/sight as sights { is_sight_at }
 import ./src/view as views
@@ -88,6 +88,13 @@ pub fn horizon(grid: Grid, observer: Observer, bearing_degrees: F64) -> Horizon 
 // grid, or has no height, is unknown.
 pub fn link(grid: Grid, observer: Observer, target: Cell, radio: Radio) -> Link
     fails ViewError | RadioError {
+  claim terminates
+
+  // That's in `big`, for far larger numbers than these.
+  claim never panics except ["deep recursion"]
+  claim succeeds == (can_observe(grid, observer) and is_allowed(radio))
+  claim if succeeds { is_link_to(result, Scene.new(grid, observer), target, radio) }
+
   scene = Scene.new(grid, observer)
   radios.check(radio)
   links.plan(scene, target, radio)

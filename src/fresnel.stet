@@ -1,14 +1,21 @@
 // How much room a link has and needs. Like src/geometry.stet, this is only for the claims, and uses
 // exact arithmetic and none of the code that they judge.
 
-part proofs/fresnel
+part proofs/fresnel, proofs/reverse
 
-import ./geometry { steps, unit }
+import ./geometry {
+  ends_are_in_strip, ground, level_at, level_beside, level_toward, lies_on_its_join, crosses_at,
+  offset_of, place_in_line, side_crossed, steps, unit,
+}
 import ./radio { Radio }
 import ./ray { Axis, Ray }
 import ./scene { Scene }
 
-pub spec fn square(number: Int) -> Int { number * number }
+pub spec fn square(number: Int) -> Int {
+  opaque
+
+  number * number
+}
 
 pub spec fn fourth(number: Int) -> Int { square(square(number)) }
 
@@ -56,4 +63,58 @@ pub spec fn least_root(power: Int) -> Int {
   if fourth(root) >= power { return root }
   proof fourth_grows(root, root + 1)
   root + 1
+}
+
+// The room under the line between an eye and a mast of these heights, in levels times the ray's
+// number of steps. It's none where the ground is missing.
+pub spec fn room_at(scene: Scene, ray: Ray, axis: Axis, step: Int, eye: Int, mast: Int) -> Int? {
+  start = (eye - scene.observer.eye_height) * unit(scene)
+  end = mast * unit(scene) + try level_at(scene, ray.east, ray.south)
+  start * (steps(ray, axis) - step) + end * step - try ground(scene, ray, axis, step)
+}
+
+// Whether these heights leave enough room over all known ground, with `spare` units left over.
+pub spec fn has_room(
+  scene: Scene,
+  ray: Ray,
+  radio: Radio,
+  eye: Int,
+  mast: Int,
+  spare: Int,
+) -> Bool {
+  every axis: Axis {
+    every step in 1..steps(ray, axis) {
+      has_room_at(scene, ray, radio, axis, step, eye, mast, spare)
+    }
+  }
+}
+
+pub spec fn has_room_at(
+  scene: Scene,
+  ray: Ray,
+  radio: Radio,
+  axis: Axis,
+  step: Int,
+  eye: Int,
+  mast: Int,
+  spare: Int,
+) -> Bool {
+  opaque
+
+  room = room_at(scene, ray, axis, step, eye, mast) else return true
+  is_enough(room - spare * unit(scene) * steps(ray, axis), scene, ray, radio, axis, step)
+}
+
+// The room at a crossing less the room that's needed, with the heights as they were given.
+pub spec fn surplus_at(scene: Scene, ray: Ray, radio: Radio, axis: Axis, step: Int) -> Int? {
+  room = try room_at(scene, ray, axis, step, scene.observer.eye_height, radio.mast_height)
+  room - least_room(scene, ray, radio, axis, step)
+}
+
+// The same, rounded down to a whole unit.
+pub spec fn margin_at(scene: Scene, ray: Ray, radio: Radio, axis: Axis, step: Int) -> Int? {
+  opaque
+
+  if steps(ray, axis) < 1 { return none }
+  (try surplus_at(scene, ray, radio, axis, step)).floor_div(unit(scene) * steps(ray, axis))
 }

@@ -91,6 +91,9 @@ pub spec fn Crossing.is_under(self, scene: Scene, ray: Ray) -> Bool {
 pub fn Ray.crossing(self, scene: Scene, axis: Axis, step: AxisStep) -> Crossing? {
   proved require 1 <= step < @span(axis)
 
+  claim result?.rise == ground(scene, self, axis, step)
+  claim if result is some(crossing) { crossing.axis == axis and crossing.step == step }
+
   Straddle { before, after, weight } = @straddle(scene, axis, step)
   (start, end) = (try scene.level(before), try scene.level(after))
   Crossing { axis, step, rise: start * (@span(axis) - weight) + end * weight }

@@ -61,6 +61,28 @@ pub proof fn is_zone_power(
   require factor == scale * scale * spread
 
   claim zone_power(scene, ray, radio, axis, step) == factor * factor * (east * east + south * south)
+
+  prove length_squared(scene, ray) == east * east + south * south
+
+  same_product(
+    square(unit(scene) * radio.zone_percentage),
+    scale * scale,
+    radio.wavelength_millionths * (step * (steps(ray, axis) - step)),
+    spread,
+  )
+  same_product(square(scale) * spread, factor, square(scale) * spread, factor)
+  same_product(
+    square(square(scale) * spread),
+    factor * factor,
+    length_squared(scene, ray),
+    east * east + south * south,
+  )
+}
+
+proof fn same_product(a: Int, other_a: Int, b: Int, other_b: Int) {
+  require a == other_a, b == other_b
+
+  claim a * b == other_a * other_b
 }
 
 proof fn product_is_bounded(a: Int, a_limit: Int, b: Int, b_limit: Int) {

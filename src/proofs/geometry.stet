@@ -120,3 +120,10 @@ pub proof fn crosses_at(scene: Scene, ray: Ray, axis: Axis, step: Int, side: Int
 
   claim is_between(scene, ray, axis, step, before, after, weight)
 }
+
+// A ray that ends in the grid never leaves it.
+pub proof fn stays_over_grid(scene: Scene, ray: Ray, axis: Axis, step: Int) {
+  require scene.grid.has(scene.cell_at(ray.east, ray.south)), 0 <= step <= steps(ray, axis)
+
+  claim is_over_grid(scene, ray, axis, step)
+}

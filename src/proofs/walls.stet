@@ -23,13 +23,6 @@ proof fn clear_line_clears_join(scene: Scene, ray: Ray, target: Cell, left: Cell
   }
 }
 
-// A ray that ends in the grid never leaves it.
-proof fn stays_over_grid(scene: Scene, ray: Ray, axis: Axis, step: Int) {
-  require scene.grid.has(scene.cell_at(ray.east, ray.south)), 0 <= step <= steps(ray, axis)
-
-  claim is_over_grid(scene, ray, axis, step)
-}
-
 // How far ahead and aside a cell is.
 spec fn place_of(scene: Scene, ray: Ray, cell: Cell) -> (Int, Int) {
   Cell { column, row } = scene.observer.viewpoint
