@@ -4,8 +4,8 @@ part src/proofs/ridges, src/proofs/walls
 
 import ./src/geometry {
   blocks, center_is_alone, crosses_at, ground, is_between, is_blocked, is_over_grid, is_ridge,
-  level_at, level_beside, level_toward, looks_highest, meets_gap, side_crossed, stays_over_grid,
-  steps, unit,
+  level_at, level_beside, level_toward, looks_highest, meets_gap, lines_meet, side_crossed,
+  twice_meeting, stays_over_grid, steps, unit,
 }
 import ./src/ray { Axis, Ray }
 import ./src/scene { Scene, can_observe }

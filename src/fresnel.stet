@@ -4,9 +4,10 @@
 part proofs/fresnel, proofs/reverse
 
 import ./geometry {
-  ends_are_in_strip, ground, level_at, level_beside, level_toward, lies_on_its_join, crosses_at,
-  offset_of, place_in_line, side_crossed, steps, unit,
+  ends_are_in_strip, ground, is_better_name, is_end, level_at, level_beside, level_toward,
+  lies_on_its_join, crosses_at, offset_of, place_in_line, side_crossed, steps, unit,
 }
+import ./grid { Cell }
 import ./radio { Radio }
 import ./ray { Axis, Ray }
 import ./scene { Scene }
@@ -117,4 +118,46 @@ pub spec fn margin_at(scene: Scene, ray: Ray, radio: Radio, axis: Axis, step: In
 
   if steps(ray, axis) < 1 { return none }
   (try surplus_at(scene, ray, radio, axis, step)).floor_div(unit(scene) * steps(ray, axis))
+}
+
+// Whether `place` names the tightest crossing, and that has this margin.
+pub spec fn is_tightest(scene: Scene, ray: Ray, radio: Radio, margin: Int, place: Cell) -> Bool {
+  any axis: Axis {
+    any step in 1..steps(ray, axis) {
+      margin_at(scene, ray, radio, axis, step) == margin
+        and is_end(scene, ray, axis, step, place)
+        and every other: Axis {
+          every at in 1..steps(ray, other) {
+            if margin_at(scene, ray, radio, other, at) == margin {
+              wins_tie(scene, ray, axis, step, place, other, at)
+            }
+          }
+        }
+    }
+  }
+}
+
+// Whether the crossing at `step` is nearer the middle than the one at `at`, or else farther from
+// the viewpoint. If they're at one place, no end of the other's join is a better name than `place`.
+pub spec fn wins_tie(
+  scene: Scene,
+  ray: Ray,
+  axis: Axis,
+  step: Int,
+  place: Cell,
+  other: Axis,
+  at: Int,
+) -> Bool {
+  opaque
+
+  (count, other_count) = (steps(ray, axis), steps(ray, other))
+  from_middle = (2 * step - count).abs() * other_count
+  other_from_middle = (2 * at - other_count).abs() * count
+  if from_middle != other_from_middle { return from_middle < other_from_middle }
+  if step * other_count != at * count { return step * other_count > at * count }
+  every rival: Cell {
+    if is_end(scene, ray, other, at, rival) {
+      not is_better_name(scene, ray, axis, step, rival, place)
+    }
+  }
 }

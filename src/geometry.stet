@@ -153,7 +153,14 @@ pub spec fn is_named(scene: Scene, ray: Ray, axis: Axis, step: Int, cell: Cell) 
 
 // The higher cell is preferred, then the one closer to the crossing, then the one fewer columns
 // plus rows from the viewpoint, and last the more northern.
-spec fn is_better_name(scene: Scene, ray: Ray, axis: Axis, step: Int, a: Cell, b: Cell) -> Bool {
+pub spec fn is_better_name(
+  scene: Scene,
+  ray: Ray,
+  axis: Axis,
+  step: Int,
+  a: Cell,
+  b: Cell,
+) -> Bool {
   a_height = scene.grid.height_at(a.column, a.row) else return false
   b_height = scene.grid.height_at(b.column, b.row) else return false
   if a_height != b_height { return a_height > b_height }

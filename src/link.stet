@@ -1,18 +1,19 @@
 // Whether the line from the eye to the top of a mast has room for a radio link.
 
-part proofs/link
+part proofs/link, proofs/ties
 
 import ./fresnel {
-  has_room, has_room_at, is_enough, least_room, least_room_is_enough, looks_back, margin_at,
-  reversed, room_at, room_from_other_end, surplus_at,
+  has_room, has_room_at, is_enough, is_tightest, wins_tie, least_room, least_room_is_enough,
+  looks_back, margin_at, reversed, room_at, room_from_other_end, surplus_at,
 }
 import ./geometry {
-  blocks, crosses_at, ground, is_blocked, is_named, level_at, level_beside, meets_gap, meets_ground,
-  offset_of, place_in_line, side_crossed, stays_over_grid, steps, unit,
+  blocks, cells_away, center_is_alone, is_beside, is_better_name, is_end, lines_meet, miss,
+  twice_meeting, crosses_at, ground, is_blocked, is_named, level_at, level_beside, meets_gap,
+  meets_ground, offset_of, place_in_line, side_crossed, stays_over_grid, steps, unit,
 }
 import ./grid { Cell }
 import ./radio as radios { Radio, is_allowed, room_needed }
-import ./ray { Axis, AxisStep, Crossing, Ray, is_preferred }
+import ./ray { Axis, AxisStep, Crossing, Ray, is_preferred, miss_in_frame }
 import ./scene { Level, Observer, Scene }
 import ./sight { ray_to }
 
@@ -71,6 +72,7 @@ pub spec fn is_clearance(clearance: Clearance, scene: Scene, ray: Ray, radio: Ra
     and (clearance.tightest is not none) == meets_ground(scene, ray)
     and if clearance.tightest is some(pinch) {
       is_margin(pinch.margin, scene, ray, radio)
+        and is_tightest(scene, ray, radio, pinch.margin, pinch.place)
     } else {
       true
     }
@@ -197,6 +199,7 @@ fn Findings.add(edit self, scene: Scene, line: Line, axis: Axis, step: AxisStep)
   @is_blocked = @is_blocked or spot.is_blocked
   @least_mast_height = max(@least_mast_height, spot.least_mast_height)
   @least_eye_height = max(@least_eye_height, spot.least_eye_height)
+  proof tighter_spot_wins(scene, line, spot, @tightest)
   if @tightest is some(tightest) and not is_tighter(scene, line.ray, spot, tightest) { return }
   @tightest = spot
 }
@@ -230,6 +233,9 @@ fn measure(scene: Scene, line: Line, crossing: Crossing) -> Spot {
 
 // Whether `a` has less margin than `b`, or else is nearer the middle, or else is farther away.
 fn is_tighter(scene: Scene, ray: Ray, a: Spot, b: Spot) -> Bool {
+  proved require scene.grid.height(a.pinch.place) is not none,
+    scene.grid.height(b.pinch.place) is not none
+
   if a.pinch.margin != b.pinch.margin { return a.pinch.margin < b.pinch.margin }
   (a_span, b_span) = (ray.span(a.axis), ray.span(b.axis))
   (a_along, b_along, whole) = (a.step * b_span, b.step * a_span, a_span * b_span)

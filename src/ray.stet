@@ -110,6 +110,7 @@ pub fn Ray.ridge(self, scene: Scene, crossing: Crossing) -> Cell {
   proved require crossing.is_under(scene, self)
 
   claim is_named(scene, self, crossing.axis, crossing.step, result)
+  claim scene.grid.height(result) is not none
 
   proof ends_are_its_straddle(scene, self, crossing.axis, crossing.step)
   Straddle { before, after, weight } = @straddle(scene, crossing.axis, crossing.step)

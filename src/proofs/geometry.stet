@@ -127,3 +127,33 @@ pub proof fn stays_over_grid(scene: Scene, ray: Ray, axis: Axis, step: Int) {
 
   claim is_over_grid(scene, ray, axis, step)
 }
+
+// Twice how far ahead and aside two lines of different axes meet.
+pub spec fn twice_meeting(axis: Axis, step: Int, other: Axis, at: Int) -> (Int, Int) {
+  (first, a, second, b) = if Int(axis) < Int(other) {
+    (axis, step, other, at)
+  } else {
+    (other, at, axis, step)
+  }
+
+  match (first, second) {
+    (:ahead, :aside) => (2 * a, 2 * b)
+    (:ahead, :sum) => (2 * a, 2 * (b - a))
+    (:ahead, _) => (2 * a, 2 * (a - b))
+    (:aside, :sum) => (2 * (b - a), 2 * a)
+    (:aside, _) => (2 * (a + b), 2 * a)
+    else => (a + b, a - b)
+  }
+}
+
+pub proof fn lines_meet(ray: Ray, axis: Axis, step: Int, other: Axis, at: Int) {
+  require axis != other, step * steps(ray, other) == at * steps(ray, axis)
+
+  spec place = twice_meeting(axis, step, other, at)
+
+  claim 2 * step * steps(ray, :ahead) == place.0 * steps(ray, axis)
+      and 2 * step * steps(ray, :aside) == place.1 * steps(ray, axis) by {
+    cases axis
+    cases other
+  }
+}

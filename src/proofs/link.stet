@@ -26,11 +26,20 @@ spec fn Spot.is_true_of(self, scene: Scene, line: Line) -> Bool {
     and ground(scene, line.ray, @axis, @step) is not none
     and margin_at(scene, line.ray, line.radio, @axis, @step) == @pinch.margin
     and is_named(scene, line.ray, @axis, @step, @pinch.place)
+    and scene.grid.height(@pinch.place) is not none
     and @is_blocked == blocks(scene, line.ray, @axis, @step, line.radio.mast_height)
     and mast_at(scene, line, @axis, @step) is some(mast)
     and @least_mast_height == max(mast, 0)
     and eye_at(scene, line, @axis, @step) is some(eye)
     and @least_eye_height == max(eye, 0)
+}
+
+// Whether the crossing at `step` has more margin than the spot, or as much and loses the tie.
+spec fn Spot.beats(self, scene: Scene, line: Line, axis: Axis, step: Int) -> Bool {
+  margin = margin_at(scene, line.ray, line.radio, axis, step) else return false
+  @pinch.margin < margin
+    or (@pinch.margin == margin
+      and wins_tie(scene, line.ray, @axis, @step, @pinch.place, axis, step))
 }
 
 // Whether all that was found is really under the line.
@@ -65,8 +74,7 @@ spec fn Findings.covers(self, scene: Scene, line: Line, axis: Axis, step: Int) -
     and eye_at(scene, line, axis, step) is some(eye)
     and eye <= @least_eye_height
     and @tightest is some(spot)
-    and margin_at(scene, line.ray, line.radio, axis, step) is some(margin)
-    and spot.pinch.margin <= margin
+    and spot.beats(scene, line, axis, step)
 }
 
 spec fn Findings.covers_before(self, scene: Scene, line: Line, axis: Axis, end: Int) -> Bool {
@@ -284,6 +292,7 @@ proof fn findings_decide(findings: Findings, scene: Scene, line: Line) {
   claim is_least_eye(findings.least_eye_height, scene, line.ray, line.radio)
   claim if findings.tightest is some(spot) {
     is_margin(spot.pinch.margin, scene, line.ray, line.radio)
+      and is_tightest(scene, line.ray, line.radio, spot.pinch.margin, spot.pinch.place)
   }
 
   (eye, mast) = (scene.observer.eye_height, line.radio.mast_height)

@@ -49,7 +49,7 @@ proof fn ends_are_its_straddle(scene: Scene, ray: Ray, axis: Axis, step: AxisSte
   }
 }
 
-proof fn miss_in_frame(
+pub proof fn miss_in_frame(
   scene: Scene,
   ray: Ray,
   axis: Axis,
