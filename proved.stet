@@ -1,16 +1,22 @@
 // Laws that compare two calls. This file is only here for its proofs.
 
-part src/proofs/ridges, src/proofs/walls
+part src/proofs/links, src/proofs/ridges, src/proofs/walls
 
-import ./src/geometry {
-  blocks, center_is_alone, crosses_at, ground, is_between, is_blocked, is_over_grid, is_ridge,
-  level_at, level_beside, level_toward, looks_highest, meets_gap, lines_meet, side_crossed,
-  twice_meeting, stays_over_grid, steps, unit,
+import ./src/fresnel {
+  has_room, has_room_at, is_enough, least_room_is_enough, length_squared, looks_back, reversed,
+  room_at, room_from_other_end, square, fourth, fourth_grows, zone_power,
 }
+import ./src/geometry {
+  meets_ground, blocks, center_is_alone, crosses_at, ground, is_between, is_blocked, is_over_grid,
+  is_ridge, level_at, level_beside, level_toward, looks_highest, meets_gap, lines_meet,
+  side_crossed, twice_meeting, stays_over_grid, steps, unit,
+}
+import ./src/link { is_clearance, verdict_along }
+import ./src/radio { is_allowed }
 import ./src/ray { Axis, Ray }
 import ./src/scene { Scene, can_observe }
 import ./src/sight { Obstruction, Sight, is_obstruction, is_sight_along, ray_to }
-import ./viewshed { Cell, Grid, Observer }
+import ./viewshed { Cell, Clearance, Grid, Link, Observer, Radio }
 
 // The ridge is the same too, although `view` meets the ground in another order and skips most of
 // it.
@@ -284,4 +290,144 @@ spec fn turn(scene: Scene, a: Cell, b: Cell) -> Int {
 spec fn level_of(scene: Scene, cell: Cell) -> Int? {
   viewpoint = scene.observer.viewpoint
   level_at(scene, cell.column - viewpoint.column, cell.row - viewpoint.row)
+}
+
+pub proof fn link_is_the_same_from_either_end(
+  grid: Grid,
+  observer: Observer,
+  target: Cell,
+  radio: Radio,
+) {
+  spec opposite = Observer { ..observer, viewpoint: target, eye_height: radio.mast_height }
+  spec swapped = Radio { ..radio, mast_height: observer.eye_height }
+
+  require can_observe(grid, observer), is_allowed(radio), grid.height(target) is not none
+
+  claim is_swap_of(
+    viewshed.link(grid, observer, target, radio),
+    viewshed.link(grid, opposite, observer.viewpoint, swapped),
+  )
+
+  (scene, back) = (Scene.new(grid, observer), Scene.new(grid, opposite))
+  ray = ray_to(scene, target)
+  prove ray_to(back, observer.viewpoint) == reversed(ray)
+  verdict_from_other_end(back, scene, ray, radio, swapped)
+  if viewshed.link(grid, observer, target, radio).clearance is some(there)
+      and viewshed.link(grid, opposite, observer.viewpoint, swapped).clearance is some(home) {
+    clearance_from_other_end(back, scene, ray, radio, swapped, there, home)
+  }
+}
+
+spec fn is_swap_of(a: Link, b: Link) -> Bool {
+  a.verdict == b.verdict
+    and a.clearance is some(there)
+    and b.clearance is some(home)
+    and is_swapped_clearance(there, home)
+}
+
+spec fn is_swapped_clearance(there: Clearance, home: Clearance) -> Bool {
+  there.crosses_gap == home.crosses_gap
+    and there.tightest?.margin == home.tightest?.margin
+    and there.least_mast_height == home.least_eye_height
+    and there.least_eye_height == home.least_mast_height
+}
+
+// A planner who asks again with another height gets what the least heights promised. `link` itself
+// claims this of heights above the limits too.
+pub proof fn least_heights_are_exact(
+  grid: Grid,
+  observer: Observer,
+  target: Cell,
+  radio: Radio,
+  height: Int,
+) {
+  spec new_mast = Radio { ..radio, mast_height: height }
+  spec new_eye = Observer { ..observer, eye_height: height }
+
+  require can_observe(grid, observer), is_allowed(radio), 0 <= height <= 100_000_000_000
+
+  claim if viewshed.link(grid, observer, target, radio).clearance is some(clearance) {
+    (viewshed.link(grid, observer, target, new_mast).verdict is :clear | :unknown)
+      == (height >= clearance.least_mast_height)
+  }
+
+  claim if viewshed.link(grid, observer, target, radio).clearance is some(clearance) {
+    (viewshed.link(grid, new_eye, target, radio).verdict is :clear | :unknown)
+      == (height >= clearance.least_eye_height)
+  }
+
+  if grid.height(target) is not none {
+    (scene, moved) = (Scene.new(grid, observer), Scene.new(grid, new_eye))
+    ray = ray_to(scene, target)
+    prove ray_to(moved, target) == ray
+    room_is_kept(scene, scene, ray, radio, new_mast, observer.eye_height, height)
+    room_is_kept(scene, moved, ray, radio, radio, height, radio.mast_height)
+    room_is_never_blocked(scene, ray, new_mast, height)
+    room_is_never_blocked(moved, ray, radio, radio.mast_height)
+  }
+}
+
+pub proof fn link_of_light_is_a_sight_line(
+  grid: Grid,
+  observer: Observer,
+  target: Cell,
+  radio: Radio,
+) {
+  require can_observe(grid, observer), is_allowed(radio)
+  require radio.mast_height == 0, radio.wavelength_millionths == 0
+
+  claim is_like_sight(
+    viewshed.link(grid, observer, target, radio),
+    viewshed.sight(grid, observer, target),
+  )
+
+  if viewshed.link(grid, observer, target, radio).clearance is some(clearance) {
+    scene = Scene.new(grid, observer)
+    ray = ray_to(scene, target)
+    light_needs_no_room(scene, ray, radio, 0)
+    if viewshed.sight(grid, observer, target) is :hidden(obstruction) {
+      light_needs_no_room(scene, ray, radio, obstruction.extra_height)
+      light_needs_no_room(scene, ray, radio, obstruction.extra_height - 1)
+      prove clearance.least_mast_height == obstruction.extra_height
+    }
+  }
+}
+
+spec fn is_like_sight(link: Link, sight: Sight) -> Bool {
+  match sight {
+    :visible => link.verdict is :clear
+    :unknown => link.verdict is :unknown
+    :hidden(obstruction) =>
+      link.verdict is :blocked and link.clearance?.least_mast_height == obstruction.extra_height
+  }
+}
+
+// Nobody is told to build a link whose ends couldn't see each other, whatever its wavelength. This
+// doesn't go by the zone's formula, so it would hold even if that were misread.
+pub proof fn clear_link_has_its_mast_in_sight(
+  grid: Grid,
+  observer: Observer,
+  target: Cell,
+  radio: Radio,
+) {
+  require can_observe(grid, observer), is_allowed(radio)
+
+  claim if viewshed.link(grid, observer, target, radio).verdict is :clear {
+    match viewshed.sight(grid, observer, target) {
+      :visible => true
+      :unknown => false
+      :hidden(obstruction) =>
+        obstruction.extra_height <= radio.mast_height and not obstruction.crosses_gap
+    }
+  }
+
+  if viewshed.sight(grid, observer, target) is :hidden(obstruction) {
+    scene = Scene.new(grid, observer)
+    more_lift_never_blocks(
+      scene,
+      ray_to(scene, target),
+      radio.mast_height,
+      obstruction.extra_height - 1,
+    )
+  }
 }
