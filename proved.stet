@@ -3,13 +3,13 @@
 part src/proofs/links, src/proofs/ridges, src/proofs/walls
 
 import ./src/fresnel {
-  has_room, has_room_at, is_enough, least_room_is_enough, length_squared, looks_back, reversed,
-  room_at, room_from_other_end, square, fourth, fourth_grows, zone_power,
+  fourth_grows, has_room, has_room_at, length_squared, looks_back, reversed, room_at,
+  room_from_other_end, zone_power,
 }
 import ./src/geometry {
-  meets_ground, blocks, center_is_alone, crosses_at, ground, is_between, is_blocked, is_over_grid,
-  is_ridge, level_at, level_beside, level_toward, looks_highest, meets_gap, lines_meet,
-  side_crossed, twice_meeting, stays_over_grid, steps, unit,
+  blocks, center_is_alone, crosses_at, ground, is_between, is_blocked, is_over_grid, is_ridge,
+  level_at, level_beside, level_toward, lines_meet, looks_highest, meets_gap, meets_ground,
+  side_crossed, stays_over_grid, steps, twice_meeting, unit,
 }
 import ./src/link { is_clearance, verdict_along }
 import ./src/radio { is_allowed }
@@ -310,7 +310,6 @@ pub proof fn link_is_the_same_from_either_end(
 
   (scene, back) = (Scene.new(grid, observer), Scene.new(grid, opposite))
   ray = ray_to(scene, target)
-  prove ray_to(back, observer.viewpoint) == reversed(ray)
   verdict_from_other_end(back, scene, ray, radio, swapped)
   if viewshed.link(grid, observer, target, radio).clearance is some(there)
       and viewshed.link(grid, opposite, observer.viewpoint, swapped).clearance is some(home) {
@@ -359,7 +358,6 @@ pub proof fn least_heights_are_exact(
   if grid.height(target) is not none {
     (scene, moved) = (Scene.new(grid, observer), Scene.new(grid, new_eye))
     ray = ray_to(scene, target)
-    prove ray_to(moved, target) == ray
     room_is_kept(scene, scene, ray, radio, new_mast, observer.eye_height, height)
     room_is_kept(scene, moved, ray, radio, radio, height, radio.mast_height)
     room_is_never_blocked(scene, ray, new_mast, height)
@@ -384,7 +382,6 @@ pub proof fn link_of_light_is_a_sight_line(
   if viewshed.link(grid, observer, target, radio).clearance is some(clearance) {
     scene = Scene.new(grid, observer)
     ray = ray_to(scene, target)
-    light_needs_no_room(scene, ray, radio, 0)
     if viewshed.sight(grid, observer, target) is :hidden(obstruction) {
       light_needs_no_room(scene, ray, radio, obstruction.extra_height)
       light_needs_no_room(scene, ray, radio, obstruction.extra_height - 1)

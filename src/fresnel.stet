@@ -4,8 +4,8 @@
 part proofs/fresnel, proofs/reverse
 
 import ./geometry {
-  ends_are_in_strip, ground, is_better_name, is_end, level_at, level_beside, level_toward,
-  lies_on_its_join, crosses_at, offset_of, place_in_line, side_crossed, steps, unit,
+  crosses_at, ends_are_in_strip, ground, is_better_name, is_end, level_at, level_beside,
+  level_toward, offset_of, place_in_line, side_crossed, steps, unit,
 }
 import ./grid { Cell }
 import ./radio { Radio }

@@ -3,13 +3,13 @@
 part proofs/link, proofs/ties
 
 import ./fresnel {
-  has_room, has_room_at, is_enough, is_tightest, wins_tie, least_room, least_room_is_enough,
-  looks_back, margin_at, reversed, room_at, room_from_other_end, surplus_at,
+  has_room, has_room_at, is_tightest, least_room, least_room_is_enough, margin_at, reversed,
+  room_at, room_from_other_end, surplus_at, wins_tie,
 }
 import ./geometry {
-  blocks, cells_away, center_is_alone, is_beside, is_better_name, is_end, lines_meet, miss,
-  twice_meeting, crosses_at, ground, is_blocked, is_named, level_at, level_beside, meets_gap,
-  meets_ground, offset_of, place_in_line, side_crossed, stays_over_grid, steps, unit,
+  blocks, cells_away, center_is_alone, ground, is_beside, is_better_name, is_blocked, is_end,
+  is_named, level_at, level_beside, lines_meet, meets_gap, meets_ground, miss, offset_of,
+  place_in_line, side_crossed, stays_over_grid, steps, twice_meeting, unit,
 }
 import ./grid { Cell }
 import ./radio as radios { Radio, is_allowed, room_needed }
@@ -161,13 +161,6 @@ fn survey(scene: Scene, line: Line) -> Findings {
 
   var findings = Findings {}
   for at, axis in Axis.all {
-    invariant findings.is_sound(scene, line)
-    invariant every done: Axis {
-      if Int(done) < at {
-        findings.covers_before(scene, line, done, steps(line.ray, done))
-      }
-    }
-
     for step in 1..line.ray.span(axis) {
       invariant findings.is_sound(scene, line) and findings.covers_before(scene, line, axis, step)
       invariant every done: Axis {

@@ -2,7 +2,7 @@
 
 import big { Integer }
 import ./fresnel {
-  fourth, fourth_grows, least_room, least_root, least_root_is_least, is_zone_power, zone_is_bounded,
+  fourth, fourth_grows, is_zone_power, least_room, least_root, least_root_is_least, zone_is_bounded,
   zone_power,
 }
 import ./ray { Axis, AxisStep, Ray }

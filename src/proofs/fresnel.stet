@@ -11,10 +11,7 @@ pub proof fn fourth_grows(a: Int, b: Int) {
   claim if 0 <= a <= b { 0 <= fourth(a) <= fourth(b) }
   claim if 0 <= a < b { fourth(a) < fourth(b) }
 
-  if 0 <= a <= b {
-    square_grows(a, b)
-    square_grows(square(a), square(b))
-  }
+  if 0 <= a <= b { square_grows(a, b) }
 }
 
 pub proof fn least_root_is_least(power: Int, root: Int) {
@@ -23,7 +20,6 @@ pub proof fn least_root_is_least(power: Int, root: Int) {
   claim (fourth(root) >= power) == (root >= least_root(power))
 
   fourth_grows(least_root(power), root)
-  fourth_grows(root, least_root(power) - 1)
 }
 
 pub proof fn least_room_is_enough(
@@ -70,7 +66,6 @@ pub proof fn is_zone_power(
     radio.wavelength_millionths * (step * (steps(ray, axis) - step)),
     spread,
   )
-  same_product(square(scale) * spread, factor, square(scale) * spread, factor)
   same_product(
     square(square(scale) * spread),
     factor * factor,
@@ -99,6 +94,7 @@ pub proof fn zone_is_bounded(scene: Scene, ray: Ray, radio: Radio, axis: Axis, s
   claim 0 <= zone_power(scene, ray, radio, axis, step)
   claim least_root(zone_power(scene, ray, radio, axis, step)) <= (1 << 74) * unit(scene)
 
+  // Each factor is bounded in turn.
   u = unit(scene)
   product_is_bounded(step, 1 << 21, steps(ray, axis) - step, 1 << 21)
   product_is_bounded(

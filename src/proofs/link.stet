@@ -117,7 +117,6 @@ proof fn surplus_is_measured(
   claim -(1 << 60) <= surplus.floor_div(unit(scene) * count) <= 1 << 60
 
   (eye, mast) = (scene.observer.eye_height, line.radio.mast_height)
-  prove room_at(scene, line.ray, axis, step, eye, mast) == room
   prove surplus_at(scene, line.ray, line.radio, axis, step) == surplus
   room_is_bounded(scene, line.ray, axis, step, mast, room)
 
@@ -137,9 +136,6 @@ proof fn quotient_is_bounded(room: Int, surplus: Int, levels: Int, step: Int, co
 
   claim surplus.floor_div(levels * count) >= -(1 << 60)
   claim if room <= (1 << 54) * (levels * count) { surplus.floor_div(levels * count) <= 1 << 60 }
-
-  mul_monotonic(step, count, levels)
-  mul_monotonic(1, count, levels)
 }
 
 proof fn room_is_bounded(scene: Scene, ray: Ray, axis: Axis, step: Int, mast: Int, room: Int) {
@@ -155,13 +151,8 @@ proof fn room_is_bounded(scene: Scene, ray: Ray, axis: Axis, step: Int, mast: In
       and scene.level(scene.cell_at(ray.east, ray.south)) is some(target) {
     ground_is_within_levels(scene, ray, axis, step, rise)
     top = target + mast * unit(scene)
-    mul_monotonic(mast, 1 << 37, unit(scene))
-    prove room == top * step - rise
     mul_monotonic(low, top, step)
     mul_monotonic(top, high, step)
-    mul_monotonic(step, count, unit(scene))
-    mul_monotonic(1, step, unit(scene))
-    mul_monotonic(count, 1 << 21, unit(scene))
   }
 }
 
@@ -173,7 +164,6 @@ proof fn ground_is_within_levels(scene: Scene, ray: Ray, axis: Axis, step: Int, 
   claim -(1 << 43) * (unit(scene) * count) <= rise <= (1 << 32) * (unit(scene) * count)
 
   (side, weight) = (side_crossed(ray, axis, step) / count, side_crossed(ray, axis, step) % count)
-  crosses_at(scene, ray, axis, step, side, weight)
   (low, high) = (-(1 << 43) * unit(scene), (1 << 32) * unit(scene))
   for_end = if weight == 0 { side } else { side + 1 }
   if level_beside(scene, ray, axis, step, side) is some(start)
@@ -181,7 +171,6 @@ proof fn ground_is_within_levels(scene: Scene, ray: Ray, axis: Axis, step: Int, 
     (a, b) = (place_in_line(axis, step, side), place_in_line(axis, step, for_end))
     level_is_bounded(scene, offset_of(ray, a.0, a.1).0, offset_of(ray, a.0, a.1).1, start)
     level_is_bounded(scene, offset_of(ray, b.0, b.1).0, offset_of(ray, b.0, b.1).1, end)
-    mul_monotonic(low, start, count - weight)
     mul_monotonic(start, high, count - weight)
     mul_monotonic(low, end, weight)
     mul_monotonic(end, high, weight)
@@ -227,8 +216,6 @@ proof fn limits_are_exact(scene: Scene, line: Line, axis: Axis, step: Int, n: In
     surplus = room - least_room(scene, ray, radio, axis, step)
     by_mast = room - (mast - n) * (unit(scene) * step)
     by_eye = room - (eye - n) * (unit(scene) * (count - step))
-    prove room_at(scene, ray, axis, step, eye, n) == by_mast
-    prove room_at(scene, ray, axis, step, n, mast) == by_eye
     least_room_is_enough(by_mast, scene, ray, radio, axis, step)
     least_room_is_enough(by_eye, scene, ray, radio, axis, step)
     least_room_is_enough(room - n * unit(scene) * count, scene, ray, radio, axis, step)
@@ -276,7 +263,6 @@ proof fn findings_give_limits(findings: Findings, scene: Scene, line: Line, n: I
     }
   } by {
     limits_are_exact(scene, line, axis, step, n)
-    prove findings.covers(scene, line, axis, step)
   }
 
   if findings.tightest is some(spot) { limits_are_exact(scene, line, spot.axis, spot.step, n) }

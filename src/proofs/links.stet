@@ -26,8 +26,6 @@ proof fn crossing_from_other_end(
   room_from_other_end(back, scene, ray, axis, step, eye, mast)
   prove steps(reversed(ray), axis) == steps(ray, axis) and unit(back) == unit(scene)
   prove length_squared(back, reversed(ray)) == length_squared(scene, ray)
-  prove swapped.wavelength_millionths * (back_step * (steps(reversed(ray), axis) - back_step))
-    == radio.wavelength_millionths * (step * (steps(ray, axis) - step))
   prove zone_power(back, reversed(ray), swapped, axis, back_step)
     == zone_power(scene, ray, radio, axis, step)
 }
@@ -54,7 +52,6 @@ proof fn room_holds_from_other_end(
         has_room_at(scene, ray, radio, axis, step, eye, mast, spare)
       }
     } by {
-      prove steps(reversed(ray), axis) == steps(ray, axis)
       crossing_from_other_end(back, scene, ray, radio, swapped, axis, step, eye, mast, spare)
     }
   }
@@ -74,8 +71,6 @@ proof fn same_room_from_other_end(
 
   claim has_room(back, reversed(ray), swapped, mast, eye, spare)
     == has_room(scene, ray, radio, eye, mast, spare)
-
-  prove reversed(reversed(ray)) == ray
 
   room_holds_from_other_end(back, scene, ray, radio, swapped, eye, mast, spare)
   room_holds_from_other_end(scene, back, reversed(ray), swapped, radio, mast, eye, spare)
@@ -102,9 +97,7 @@ proof fn ground_is_met_from_other_end(back: Scene, scene: Scene, ray: Ray) {
     }
   } by {
     back_step = steps(ray, axis) - step
-    prove steps(reversed(ray), axis) == steps(ray, axis)
     room_from_other_end(back, scene, ray, axis, step, eye, mast)
-    room_shows_ground(scene, ray, axis, step, mast)
     room_shows_ground(back, reversed(ray), axis, back_step, eye)
     stays_over_grid(back, reversed(ray), axis, back_step)
   }
@@ -132,8 +125,6 @@ proof fn verdict_from_other_end(back: Scene, scene: Scene, ray: Ray, radio: Radi
   claim verdict_along(back, reversed(ray), swapped) == verdict_along(scene, ray, radio)
   claim meets_gap(back, reversed(ray)) == meets_gap(scene, ray)
   claim meets_ground(back, reversed(ray)) == meets_ground(scene, ray)
-
-  prove reversed(reversed(ray)) == ray
 
   ground_is_met_from_other_end(back, scene, ray)
   ground_is_met_from_other_end(scene, back, reversed(ray))
@@ -193,7 +184,6 @@ proof fn clearance_from_other_end(
 
   if there.tightest is some(a) and home.tightest is some(b) {
     same_room_from_other_end(back, scene, ray, radio, swapped, eye, mast, max(a.margin, b.margin))
-    prove a.margin == b.margin
   }
 }
 
@@ -251,11 +241,6 @@ proof fn room_ignores_the_given_eye(
     level_beside(moved, ray, axis, step, side + 1),
     lift,
   )
-  prove sinks(
-    ground(scene, ray, axis, step),
-    ground(moved, ray, axis, step),
-    lift * steps(ray, axis),
-  )
 }
 
 proof fn room_is_never_blocked(scene: Scene, ray: Ray, radio: Radio, mast: Int) {
@@ -270,8 +255,6 @@ proof fn room_is_never_blocked(scene: Scene, ray: Ray, radio: Radio, mast: Int) 
       not (blocks(scene, ray, axis, step, mast)
         and has_room_at(scene, ray, radio, axis, step, scene.observer.eye_height, mast, 0))
     }
-  } by {
-    room_shows_ground(scene, ray, axis, step, mast)
   }
 }
 
@@ -287,7 +270,6 @@ proof fn light_needs_no_room(scene: Scene, ray: Ray, radio: Radio, mast: Int) {
         != has_room_at(scene, ray, radio, axis, step, scene.observer.eye_height, mast, 0)
     }
   } by {
-    room_shows_ground(scene, ray, axis, step, mast)
     prove zone_power(scene, ray, radio, axis, step) == 0
     if room_at(scene, ray, axis, step, scene.observer.eye_height, mast) is some(room) {
       fourth_grows(0, room * 100 * 1000)

@@ -41,8 +41,6 @@ proof fn level_from_other_end(back: Scene, scene: Scene, ray: Ray, ahead: Int, a
   }
 
   (east, south) = offset_of(ray, ahead, aside)
-  prove offset_of(reversed(ray), steps(ray, :ahead) - ahead, steps(ray, :aside) - aside)
-    == (east - ray.east, south - ray.south)
   offset_from_other_end(back, scene, ray, east, south)
 }
 
@@ -77,6 +75,7 @@ proof fn tilt_is_even(
 
   claim tilt(scene, ray, a.0, a.1) * (count - weight) + tilt(scene, ray, b.0, b.1) * weight
       == tilt(scene, ray, steps(ray, :ahead), steps(ray, :aside)) * step by {
+    // In any one frame, the tilt is linear in how far ahead and aside a cell is.
     cases ray.south.abs() > ray.east.abs()
     cases ray.east < 0
     cases ray.south < 0
@@ -100,8 +99,6 @@ proof fn lies_between(
   require level_beside(scene, ray, axis, step, side + 1) == end
 
   claim ground(scene, ray, axis, step) == start * rest + end * weight
-
-  crosses_at(scene, ray, axis, step, side, weight)
 }
 
 // The reversed ray crosses the same join, from its other end.
@@ -121,7 +118,6 @@ proof fn ground_from_other_end(back: Scene, scene: Scene, ray: Ray, axis: Axis, 
   (side, weight) = (side_crossed(ray, axis, step) / count, side_crossed(ray, axis, step) % count)
   (before, after) = (place_in_line(axis, step, side), place_in_line(axis, step, side + 1))
   last_side = steps(ray, if axis is :aside { :ahead } else { :aside })
-  lies_on_its_join(ray, axis, step)
   ends_are_in_strip(ray, axis, step, step * steps(ray, :ahead) / count)
   tilt_is_even(scene, ray, before, after, count, weight, step)
   crosses_at(scene, ray, axis, step, side, weight)
@@ -136,23 +132,13 @@ proof fn ground_from_other_end(back: Scene, scene: Scene, ray: Ray, axis: Axis, 
     crosses_at(back, reversed(ray), axis, count - step, last_side - side, 0)
     if level_beside(scene, ray, axis, step, side) is some(level) {
       lean = tilt(scene, ray, before.0, before.1)
-      prove lean * count == whole_tilt * step
-      prove ground(scene, ray, axis, step) == level * count
       prove seen == (level + first_eye(back, scene, ray) + lean) * count
     }
   } else {
     level_from_other_end(back, scene, ray, after.0, after.1)
-    prove level_beside(back, reversed(ray), axis, count - step, last_side - side - 1)
-      == level_toward(
-        back,
-        reversed(ray),
-        steps(ray, :ahead) - after.0,
-        steps(ray, :aside) - after.1,
-      )
     crosses_at(back, reversed(ray), axis, count - step, last_side - side - 1, count - weight)
     if level_beside(scene, ray, axis, step, side) is some(start)
         and level_beside(scene, ray, axis, step, side + 1) is some(end) {
-      prove ground(scene, ray, axis, step) == start * (count - weight) + end * weight
       far_start = start + first_eye(back, scene, ray) + tilt(scene, ray, before.0, before.1)
       far_end = end + first_eye(back, scene, ray) + tilt(scene, ray, after.0, after.1)
       lies_between(
@@ -186,8 +172,6 @@ pub proof fn room_from_other_end(
 
   ground_from_other_end(back, scene, ray, axis, step)
   level_from_other_end(back, scene, ray, steps(ray, :ahead), steps(ray, :aside))
-  prove offset_of(ray, steps(ray, :ahead), steps(ray, :aside)) == (ray.east, ray.south)
-  prove level_at(back, 0, 0) == -back.observer.eye_height * unit(scene)
   count = steps(ray, axis)
   prove steps(reversed(ray), axis) == count and unit(back) == unit(scene)
   origin = first_eye(back, scene, ray)
@@ -195,14 +179,4 @@ pub proof fn room_from_other_end(
   lean = tilt(scene, ray, steps(ray, :ahead), steps(ray, :aside))
   target = -back.observer.eye_height * unit(scene) - origin - lean
   prove level_at(scene, ray.east, ray.south) == target
-  if ground(scene, ray, axis, step) is some(rise) {
-    prove room_at(scene, ray, axis, step, eye, mast)
-      == (eye - scene.observer.eye_height) * unit(scene) * (count - step)
-        + (mast * unit(scene) + target) * step
-        - rise
-    prove room_at(back, reversed(ray), axis, count - step, mast, eye)
-      == (mast - back.observer.eye_height) * unit(scene) * step
-        + (eye * unit(scene) + origin - scene.observer.eye_height * unit(scene)) * (count - step)
-        - (rise + origin * count + lean * step)
-  }
 }

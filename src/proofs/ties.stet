@@ -18,7 +18,6 @@ proof fn tighter_spot_wins(scene: Scene, line: Line, spot: Spot, earlier: Spot?)
     }
   }
 
-  spot_beats_itself(scene, line, spot)
   if earlier is some(tightest) {
     if is_tighter(scene, line.ray, spot, tightest) {
       prove every axis: Axis {
@@ -34,12 +33,6 @@ proof fn tighter_spot_wins(scene: Scene, line: Line, spot: Spot, earlier: Spot?)
   }
 }
 
-proof fn spot_beats_itself(scene: Scene, line: Line, spot: Spot) {
-  require spot.is_true_of(scene, line)
-
-  claim wins_tie(scene, line.ray, spot.axis, spot.step, spot.pinch.place, spot.axis, spot.step)
-}
-
 // Where one crossing comes before another: 1 if it's nearer the middle or else farther from the
 // viewpoint, -1 if the other is, and 0 if they're at one place.
 spec fn precedence(step: Int, count: Int, at: Int, other_count: Int) -> Int {
@@ -49,32 +42,12 @@ spec fn precedence(step: Int, count: Int, at: Int, other_count: Int) -> Int {
   if lead != 0 { lead.sign() } else { (step * other_count - at * count).sign() }
 }
 
-proof fn order_carries_over(a: Int, a_count: Int, b: Int, b_count: Int, c: Int, c_count: Int) {
-  require a_count >= 1, b_count >= 1, c_count >= 1
-
-  claim if a * b_count <= b * a_count and b * c_count <= c * b_count {
-    a * c_count <= c * a_count
-      and (a * c_count == c * a_count)
-        == (a * b_count == b * a_count and b * c_count == c * b_count)
-  }
-}
-
 proof fn precedence_carries_over(a: Int, a_count: Int, b: Int, b_count: Int, c: Int, c_count: Int) {
   require a_count >= 1, b_count >= 1, c_count >= 1
   require precedence(a, a_count, b, b_count) >= 0, precedence(b, b_count, c, c_count) >= 0
 
   claim precedence(a, a_count, c, c_count)
     == max(precedence(a, a_count, b, b_count), precedence(b, b_count, c, c_count))
-
-  order_carries_over(
-    (2 * a - a_count).abs(),
-    a_count,
-    (2 * b - b_count).abs(),
-    b_count,
-    (2 * c - c_count).abs(),
-    c_count,
-  )
-  order_carries_over(c, c_count, b, b_count, a, a_count)
 }
 
 proof fn precedence_in_one_scale(step: Int, count: Int, at: Int, other_count: Int) {
@@ -91,9 +64,6 @@ proof fn precedence_in_one_scale(step: Int, count: Int, at: Int, other_count: In
     }
 
   claim precedence(at, other_count, step, count) == -precedence(step, count, at, other_count)
-
-  prove off == (2 * step - count).abs() * other_count
-  prove other_off == (2 * at - other_count).abs() * count
 }
 
 spec fn has_no_better_end(scene: Scene, ray: Ray, spot: Spot, axis: Axis, step: Int) -> Bool {
@@ -130,8 +100,6 @@ proof fn tighter_goes_by_precedence(scene: Scene, line: Line, a: Spot, b: Spot) 
   claim precedence(b.step, steps(line.ray, b.axis), a.step, steps(line.ray, a.axis)) == -lead
 
   precedence_in_one_scale(a.step, steps(line.ray, a.axis), b.step, steps(line.ray, b.axis))
-  prove is_preferred(scene, a.pinch.place, b.pinch.place)
-    == is_above(scene, a.pinch.place, b.pinch.place)
 }
 
 proof fn looser_spot_is_beaten(scene: Scene, line: Line, a: Spot, b: Spot) {
@@ -145,10 +113,7 @@ proof fn looser_spot_is_beaten(scene: Scene, line: Line, a: Spot, b: Spot) {
     tighter_goes_by_precedence(scene, line, a, b)
     tie_goes_by_precedence(scene, ray, b, a.axis, a.step)
     if precedence(b.step, steps(ray, b.axis), a.step, steps(ray, a.axis)) == 0 {
-      if a.axis == b.axis {
-        prove a.step == b.step
-        spot_beats_itself(scene, line, b)
-      } else {
+      if a.axis != b.axis {
         named_end_is_highest(scene, line, a, b.axis, b.step)
         closeness_is_equal(scene, ray, b.axis, b.step, a.axis, a.step)
         prove has_no_better_end(scene, ray, b, a.axis, a.step)
@@ -165,12 +130,10 @@ proof fn beating_carries_over(scene: Scene, line: Line, a: Spot, b: Spot, axis: 
 
   ray = line.ray
   (a_count, b_count, count) = (steps(ray, a.axis), steps(ray, b.axis), steps(ray, axis))
-  prove a.pinch.margin <= b.pinch.margin
   if b.beats(scene, line, axis, step)
       and margin_at(scene, ray, line.radio, axis, step) == a.pinch.margin {
     tighter_goes_by_precedence(scene, line, a, b)
     tie_goes_by_precedence(scene, ray, a, axis, step)
-    tie_goes_by_precedence(scene, ray, a, b.axis, b.step)
     tie_goes_by_precedence(scene, ray, b, axis, step)
     precedence_carries_over(a.step, a_count, b.step, b_count, step, count)
     if precedence(a.step, a_count, step, count) == 0 {
@@ -208,10 +171,6 @@ proof fn better_name_carries_over(
     } else {
       closeness_is_equal(scene, ray, b.axis, b.step, axis, step)
     }
-
-    prove every rival: Cell {
-      if is_end(scene, ray, axis, step, rival) { not is_above(scene, rival, b.pinch.place) }
-    }
   }
 }
 
@@ -242,8 +201,6 @@ proof fn closeness_is_equal(scene: Scene, ray: Ray, axis: Axis, step: Int, other
   } by {
     (x, y) = twice_meeting(axis, step, other, at)
     lines_meet(ray, axis, step, other, at)
-    lines_meet(ray, other, at, axis, step)
-    prove twice_meeting(other, at, axis, step) == (x, y) and (x + y) % 2 == 0
     if is_end(scene, ray, axis, step, cell) {
       end_is_by_meeting(scene, ray, axis, step, x, y, cell, axis, step)
     } else if is_end(scene, ray, other, at, cell) {
@@ -282,7 +239,6 @@ proof fn end_is_by_meeting(
     side = (y - 1) / 2
     prove 2 * side_crossed(ray, axis, step) == (2 * side + 1) * count
     prove side_crossed(ray, axis, step) / count == side
-    prove 2 * step * count == (if axis is :sum { x + y } else { x - y }) * count
     prove 2 * step == if axis is :sum { x + y } else { x - y }
     end = if is_beside(scene, ray, axis, step, side, cell) { side } else { side + 1 }
     (ahead, aside) = place_in_line(axis, step, end)
