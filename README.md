@@ -2,7 +2,8 @@
 
 A Stet package that computes what a raised viewpoint sees of a height grid: which cells are visible,
 hidden or unknown, which ridge blocks each hidden cell, how much higher that cell would have to be,
-and the skyline. Sight lines are compared in whole numbers, so rounding never changes what's visible.
+and the skyline. It also plans a radio link between two masts. Sight lines are compared in whole
+numbers, so rounding never changes what's visible.
 
 ## Using it
 
@@ -49,8 +50,9 @@ For a longer example that draws a map, build the demo: `stet build demo/main.ste
 |-|-|
 | `Grid.from_rows(rows, spacing)` | A grid. `Grid.new(columns, heights, spacing)` takes one flat list. |
 | `view(grid, observer, bearing_count: 360)` | A `Sight` for every cell, through `at(cell)` or `sights`, and the `skyline` on evenly spaced bearings. |
-| `sight(grid, observer, target)` | The `Sight` of one cell, such as the far end of a radio link. |
+| `sight(grid, observer, target)` | The `Sight` of one cell. |
 | `horizon(grid, observer, bearing_degrees)` | The `Horizon` on one bearing, clockwise from north. |
+| `link(grid, observer, target, radio)` | The `Link` from the eye to the top of a mast on one cell. |
 
 - A **`Sight`** is `visible`, `unknown` or `hidden`, with a `ridge`, an `extra_height` and
   `crosses_gap`. A mast of the extra height clears all known ground. If `crosses_gap` is true, missing
@@ -72,6 +74,70 @@ For a longer example that draws a map, build the demo: `stet build demo/main.ste
   bearings. Bad input fails with a `GridError` or a `ViewError`, but a grid that's too large for
   memory ends the program.
 
+## Planning a radio link
+
+A radio link needs room around its line, in the first Fresnel zone. The line runs from the eye to the
+top of a mast on the target, and is tested wherever it crosses a join. At a share t of the way, it
+needs this much room straight below it, where D is the distance on the map between the two cells:
+
+    percentage / 100 × √(wavelength × D × t × (1 − t))
+
+Having exactly that room is enough. Ground to either side isn't counted.
+
+The wavelength is the speed of light over the frequency, and is given in millionths of the grid's
+unit. For a grid in meters, that's **299,792,458 / the frequency in megahertz**, or 124,914 at 2.4 GHz.
+Round up to be on the safe side. For a grid in centimeters, it's 100 times as much.
+
+```stet
+import land/viewshed { Cell, Grid, Observer, Radio, Spacing }
+
+fn main() {
+  // Heights in meters, a kilometer apart.
+  grid = Grid.from_rows([[0, 24, 0, 0, 0, 18, 0, 0, 0, 0, 0]], Spacing.square(1000))
+  observer = Observer {
+    viewpoint: Cell { column: 0, row: 0 },
+    eye_height: 30,
+    planet_radius: viewshed.radio_earth_radius_meters,
+  }
+
+  megahertz = 2400
+  radio = Radio { mast_height: 20, wavelength_millionths: 299_792_458.ceil_div(megahertz) }
+  link = viewshed.link(grid, observer, Cell { column: 10, row: 0 }, radio)
+  Console.print("the link is {link.verdict}")
+  if link.clearance is some(clearance) and clearance.tightest is some(pinch) {
+    Console.print("the margin is {pinch.margin} m, at column {pinch.place.column}")
+    Console.print("it needs a mast of {clearance.least_mast_height} m")
+    Console.print("or an eye height of {clearance.least_eye_height} m")
+  }
+}
+```
+
+This prints:
+
+    the link is grazing
+    the margin is -6 m, at column 5
+    it needs a mast of 39 m
+    or an eye height of 41 m
+
+Midway, the line is 25 m up. The hill is 18 m high and the Earth's bulge adds 1.5, which leaves 5.5 m
+of the 10.6 that are needed.
+
+- A **`Radio`** has a `mast_height` from 0 to 10¹¹, `wavelength_millionths` from 0 to 10¹², and a
+  `zone_percentage` from 0 to 100, which is 60 by default. Any other value fails with a `RadioError`
+  that says which, and a bad observer with a `ViewError`. A wavelength of 0 stands for light, so it
+  tells how tall a lookout's tower must be.
+- The **`verdict`** is the first that fits: `blocked` if known ground rises above the line, `grazing`
+  if it leaves too little room, `unknown` if the line crosses missing data, and otherwise `clear`.
+- The **`clearance`** has the rest of the answer, and says whether the line `crosses_gap`. A target
+  that's outside the grid or has no height is `unknown`, and has no clearance.
+- **`tightest`** is none if the line crosses no known ground. Its `margin` is the least room to spare,
+  rounded down to a whole unit, and may be negative. Its `place` is the crossing with that margin
+  that's nearest the middle, and then farther from the viewpoint. It's named as a ridge is, from the
+  ends of both joins if two tie there.
+- **`least_mast_height`** and **`least_eye_height`** are the lowest heights, from 0 up, that leave
+  enough room over all known ground, each with the other end as it was given. They may be lower than
+  what was given, or above the limit of 10¹¹.
+
 ## Speed
 
 `view` uses every core, and skips ground that can't matter to a sight line. These times are from
@@ -89,11 +155,13 @@ costs little, except on a very long and narrow grid: 100,000 × 8 cells with a m
 about 90 s, and 14,400 × 100 with every other row missing about 15 s. A million bearings on the
 smaller grid take about 20 s.
 
+A link across 1,000 cells takes 2 to 6 ms on one core, and one across a million about 6 s.
+
 ## What's proved
 
 `Grid.new` and `Grid.from_rows` accept exactly the rectangles that aren't empty and are within the
-limits above, and keep each height in its place. `view`, `sight` and `horizon` fail exactly on bad
-input.
+limits above, and keep each height in its place. `view`, `sight`, `horizon` and `link` fail exactly
+on bad input.
 
 src/geometry.stet defines the mesh and what blocks a line. In those terms, for `sight` and for every
 cell of a `view`, with any number of bearings that's allowed:
@@ -122,8 +190,21 @@ For `horizon` and the skyline, the proofs start from the sine and cosine of the 
   there's a gap.
 - The skyline has as many bearings as were asked for, evenly spaced from 0 degrees.
 
+src/fresnel.stet defines the room that a link has and needs, with no rounding. In those terms:
+
+- The verdict, the gap, the margin and the tightest place are as described above.
+- Each least height leaves enough room over the known ground, as does any greater height, and no lower
+  height does. Asking again with any allowed height gives a verdict that agrees.
+- Swapping the ends, with their heights, keeps the verdict, the gap and the margin, and swaps the two
+  least heights.
+- With no mast and a wavelength of 0, a link is clear, blocked or unknown just where `sight` says
+  visible, hidden or unknown. A hidden target's least mast is then its extra height.
+- At any wavelength, a clear link's target is visible, or is hidden by no more than the mast's height
+  with no gap on the way.
+
 No arithmetic in the package overflows, and no index is out of range. `sight` and the cells of a
-`view` always end and never panic. The same goes for finding a horizon, apart from one check.
+`view` always end and never panic. The same goes for finding a horizon, apart from one check, and
+for `link`, given enough stack for arithmetic on numbers of under 500 bits.
 
 ## What's checked at run time
 
@@ -142,6 +223,7 @@ every bearing, and would be a panic.
 - Which error a bad input gets.
 - That missing data doesn't make a view much slower. test/gaps.stet times seven kinds of gap on three
   shapes of grid.
+- That a link across 1,000 cells takes under a twentieth of a second, which test/links.stet times.
 - The three radii of the Earth, against the textbook ranges at sea.
-- That the definitions themselves are right. Tests compare sight lines, ridges and crests with
+- That the definitions themselves are right. Tests compare sight lines, ridges, crests and links with
   separate slow models on random land, and with the textbook distance and dip of the sea's horizon.

@@ -1,4 +1,4 @@
-// Computes what a raised viewpoint sees of a height grid.
+// Computes what a raised viewpoint sees of a height grid, and plans radio links across it.
 
 pub module
 
@@ -90,7 +90,7 @@ pub fn link(grid: Grid, observer: Observer, target: Cell, radio: Radio) -> Link
     fails ViewError | RadioError {
   claim terminates
 
-  // That's in `big`, for far larger numbers than these.
+  // `big` recurses, to a depth that depends on the size of a number. Ours are under 500 bits.
   claim never panics except ["deep recursion"]
   claim succeeds == (can_observe(grid, observer) and is_allowed(radio))
   claim if succeeds { is_link_to(result, Scene.new(grid, observer), target, radio) }

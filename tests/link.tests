@@ -60,6 +60,13 @@ test "the Earth's bulge takes the room of a long link" {
     == answer(:grazing, -6, cell(500, 0), (31, 31))
 }
 
+test "the link in README.md needs a mast of 39 meters" {
+  grid = land([[0, 24, 0, 0, 0, 18, 0, 0, 0, 0, 0]], 1000)
+  observer = Observer { ..at_corner(30), planet_radius: viewshed.radio_earth_radius_meters }
+  expect link(grid, observer, cell(10, 0), radio(20, 299_792_458.ceil_div(2400)))
+    == answer(:grazing, -6, cell(5, 0), (39, 41))
+}
+
 test "a link across a gap is unknown, unless known ground is already in the way" {
   (height, expected) = each(
     (i32(0), answer(:unknown, 19, cell(2, 0), (0, 0), true)),
