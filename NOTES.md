@@ -6,10 +6,14 @@
   diagonal, only the other diagonal of each square is. That never matters to a sight line, but a link
   needs the most room midway: one between the two peaks of [[9, 0], [0, 9]], with no masts, has 9
   units of room, though it lies on their join.
+- Should a target that clears the known ground be visible across missing data? The ticket says that a
+  hidden cell "comes into view" once the target height reaches its extra height, but rules 1, 3 and 8
+  forbid that where its line crosses a gap. Such a cell becomes unknown. In [0, 2, missing, 0], from
+  the ground at the west end, the last cell is hidden up to a target height of 5, and unknown from 6.
 
 ## Rules that must always hold
 1. A cell is called visible only if all the ground on the way to it is known, and none of it rises
-   above the sight line.
+   above the sight line, which ends at the top of the target.
 2. Raising the eye never hides a cell that was visible.
 3. A sight line across missing data is unknown, unless known ground already blocks it.
 4. Raising a hidden target by its reported height clears the known ground, and one unit less doesn't.
@@ -22,8 +26,13 @@
    gap and the margin, and swaps the two least heights.
 10. Each of a link's least heights leaves enough room over the known ground, as does any greater
     height, and one unit less doesn't, unless it's 0.
-11. With no mast and a wavelength of 0, a link is clear, blocked or unknown just where its target is
-    visible, hidden or unknown. A hidden target's least mast is then its extra height.
+11. With no mast and a wavelength of 0, a link is clear, blocked or unknown just where its target's
+    ground is visible, hidden or unknown. A hidden target's least mast is then its extra height.
+12. With no target height, or one of 0, every answer is about the bare ground.
+13. A greater target height never hides a cell that was visible.
+14. A target height only changes the answer for a hidden cell, and only by using up its extra height.
+    Until that's gone, the cell keeps its ridge. Targets don't hide one another or raise the eye, so
+    the skyline doesn't depend on them.
 
 ## Other rules
 - The viewpoint's own cell is visible. A viewpoint with no height is refused, as is an eye below the
@@ -48,5 +57,7 @@
 - Where two diagonals cross at a link's tightest place, each has its own margin. The ends of both are
   candidates for the name only if both have the least.
 - A link to a target with no height doesn't say whether it crosses a gap.
+- If a view or a sight line has several bad values, the error is for the first of the observer, the
+  number of bearings and the target height. They're refused whichever cell is asked about.
 - If a link has several bad values, the error is for the first of the observer, the mast, the
   wavelength and the percentage. They're refused whatever the target is.
