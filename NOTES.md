@@ -1,11 +1,6 @@
 # Notes
 
 ## Open questions about the spec
-- Should a join that a link runs along count too? A link is tested where it crosses a join, so between
-  two centers on an exact row, column or diagonal, the ground that it follows isn't tested. On a
-  diagonal, only the other diagonal of each square is. That never matters to a sight line, but a link
-  needs the most room midway: one between the two peaks of [[9, 0], [0, 9]], with no masts, has 9
-  units of room, though it lies on their join.
 - Should a target that clears the known ground be visible across missing data? The ticket says that a
   hidden cell "comes into view" once the target height reaches its extra height, but rules 1, 3 and 8
   forbid that where its line crosses a gap. Such a cell becomes unknown. In [0, 2, missing, 0], from

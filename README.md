@@ -84,6 +84,11 @@ needs this much room straight below it, where D is the distance on the map betwe
 
 Having exactly that room is enough. Ground to either side isn't counted.
 
+A link on an exact row, column or diagonal also runs along joins. The ground along such a join is
+tested only where the link crosses other joins. That's at each cell's center on the way, and on a
+diagonal, at the middle of each square too, where only the other diagonal's height counts. So a link
+with no masts between the peaks of `[[9, 0], [0, 9]]` has 9 units of room, though it lies on their join.
+
 The wavelength is the speed of light over the frequency, and is given in millionths of the grid's
 unit. For a grid in meters, that's **299,792,458 / the frequency in megahertz**, or 124,914 at 2.4 GHz.
 Round up to be on the safe side. For a grid in centimeters, it's 100 times as much.
