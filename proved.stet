@@ -39,7 +39,7 @@ pub proof fn view_agrees_with_sight(
 }
 
 proof fn obstruction_is_unique(scene: Scene, ray: Ray, a: Obstruction, b: Obstruction) {
-  require is_obstruction(a, scene, ray), is_obstruction(b, scene, ray)
+  require is_obstruction(a, scene, ray, 0), is_obstruction(b, scene, ray, 0)
 
   claim a == b
 

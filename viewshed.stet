@@ -40,13 +40,22 @@ pub const earth_radius_meters = 6_371_000
 pub const optical_earth_radius_meters = earth_radius_meters * 7 / 6
 pub const radio_earth_radius_meters = earth_radius_meters * 4 / 3
 
-// Follows the sight line to every cell, and finds the horizon on `bearing_count` bearings.
-pub fn view(grid: Grid, observer: Observer, bearing_count: Int = 360) -> View fails ViewError {
-  claim succeeds == (can_observe(grid, observer) and 0 <= bearing_count <= 1_000_000)
+// Follows the sight line to every cell, and finds the horizon on `bearing_count` bearings. Each
+// line ends `target_height` above its own cell, which changes no other line, nor the skyline.
+pub fn view(
+  grid: Grid,
+  observer: Observer,
+  bearing_count: Int = 360,
+  target_height: Int = 0,
+) -> View fails ViewError {
+  claim succeeds
+    == (can_observe(grid, observer)
+      and 0 <= bearing_count <= 1_000_000
+      and 0 <= target_height <= 100_000_000_000)
   claim if succeeds { result.is_laid_out_like(grid) }
   claim if succeeds {
     every cell: Cell {
-      is_sight_at(result.at(cell), Scene.new(grid, observer), cell)
+      is_sight_at(result.at(cell), Scene.new(grid, observer), cell, target_height)
     }
   }
 
@@ -57,17 +66,24 @@ pub fn view(grid: Grid, observer: Observer, bearing_count: Int = 360) -> View fa
 
   scene = Scene.new(grid, observer)
   count = views.BearingCount.of(bearing_count) else fail :bearing_count_out_of_range
-  views.look_around(scene, count)
+  height = sights.TargetHeight.of(target_height) else fail :target_height_out_of_range
+  views.look_around(scene, count, height)
 }
 
-// Follows one sight line. A target outside the grid is unknown.
-pub fn sight(grid: Grid, observer: Observer, target: Cell) -> Sight fails ViewError {
+// Follows one sight line, to `target_height` above the target's ground. A target outside the grid
+// is unknown.
+pub fn sight(grid: Grid, observer: Observer, target: Cell, target_height: Int = 0) -> Sight
+    fails ViewError {
   claim terminates
   claim never panics
-  claim succeeds == can_observe(grid, observer)
-  claim if succeeds { is_sight_at(result, Scene.new(grid, observer), target) }
+  claim succeeds == (can_observe(grid, observer) and 0 <= target_height <= 100_000_000_000)
+  claim if succeeds {
+    is_sight_at(result, Scene.new(grid, observer), target, target_height)
+  }
 
-  sights.look_at(Scene.new(grid, observer), target)
+  scene = Scene.new(grid, observer)
+  height = sights.TargetHeight.of(target_height) else fail :target_height_out_of_range
+  sights.look_at(scene, target, height)
 }
 
 // Finds the horizon on one bearing, which is measured clockwise from north.

@@ -5,6 +5,7 @@ import ./grid { Cell, Grid, max_side }
 
 // These limits let slopes be compared exactly in 128 bits. They allow for Jupiter in millimeters.
 pub const max_eye_height = 100_000_000_000
+pub const max_target_height = 100_000_000_000
 pub const max_radius = 100_000_000_000
 
 // A skyline is held in memory, so a count with no limit could end the caller's program.
@@ -22,6 +23,7 @@ pub type ViewError =
   | grid_larger_than_planet
   | bearing_not_finite
   | bearing_count_out_of_range
+  | target_height_out_of_range
 
 pub ViewError is Shown {
   fn text(self) -> Text {
@@ -33,6 +35,7 @@ pub ViewError is Shown {
       :grid_larger_than_planet => "the grid would wrap around the planet, so check the units"
       :bearing_not_finite => "a bearing must be a finite number"
       :bearing_count_out_of_range => "the number of bearings must be from 0 to {max_bearings}"
+      :target_height_out_of_range => "the target height must be from 0 to {max_target_height}"
     }
   }
 }

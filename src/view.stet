@@ -4,7 +4,7 @@ import parallel
 import ./grid { Cell, Grid, Side }
 import ./horizon { Horizon, is_horizon, look_toward }
 import ./scene { Scene, max_bearings }
-import ./sight { Sight, is_sight_at, judge, ray_to }
+import ./sight { Sight, TargetHeight, is_sight_at, judge, ray_to }
 import ./wedges { Wedges }
 
 pub type BearingCount = Int where 0 <= it <= max_bearings
@@ -44,20 +44,20 @@ pub spec fn View.is_laid_out_like(self, grid: Grid) -> Bool {
   }
 }
 
-pub fn look_around(scene: Scene, bearing_count: BearingCount) -> View {
+pub fn look_around(scene: Scene, bearing_count: BearingCount, target_height: TargetHeight) -> View {
   claim result.is_laid_out_like(scene.grid)
-  claim every cell: Cell { is_sight_at(result.at(cell), scene, cell) }
+  claim every cell: Cell { is_sight_at(result.at(cell), scene, cell, target_height) }
   claim result.skyline.size == bearing_count and is_skyline(result.skyline, scene)
 
   View {
     columns: scene.grid.columns,
     rows: scene.grid.rows,
-    sights: look_at_every_cell(scene),
+    sights: look_at_every_cell(scene, target_height),
     skyline: trace_skyline(scene, bearing_count),
   }
 }
 
-fn look_at_every_cell(scene: Scene) -> List<Sight> {
+fn look_at_every_cell(scene: Scene, target_height: TargetHeight) -> List<Sight> {
   // These can't be claimed of the whole view, since the skyline checks its headings in a parallel
   // loop, where a claim can't make an exception.
   claim terminates
@@ -67,19 +67,19 @@ fn look_at_every_cell(scene: Scene) -> List<Sight> {
   columns = scene.grid.columns
   wedges = Wedges.new(scene)
   parallel.filled_by(columns * scene.grid.rows, at => {
-    look_through(wedges, Cell { column: at % columns, row: at / columns })
+    look_through(wedges, Cell { column: at % columns, row: at / columns }, target_height)
   })
 }
 
-fn look_through(wedges: Wedges, target: Cell) -> Sight {
+fn look_through(wedges: Wedges, target: Cell, target_height: TargetHeight) -> Sight {
   require wedges.scene.grid.has(target)
 
-  claim is_sight_at(result, wedges.scene, target)
+  claim is_sight_at(result, wedges.scene, target, target_height)
 
   // A cell with no height is unknown whatever is on the way, and a sea of them is slow to cross.
   if wedges.scene.grid.height(target) is none { return :unknown }
   ray = ray_to(wedges.scene, target)
-  judge(wedges.scene, ray, wedges.profile(ray))
+  judge(wedges.scene, ray, wedges.profile(ray), target_height)
 }
 
 fn trace_skyline(scene: Scene, bearing_count: BearingCount) -> List<SkylinePoint> {
