@@ -62,11 +62,12 @@ fn blocks(grid: Grid, observer: Observer, target: Cell, lift: Int, point: Point)
 
 test "every sight line agrees with the model" (seed: u32) {
   (grid, observer) = random_world(seed, 8)
+  target_height = each(0, 1, 4, 700)
   for target in cells_of(grid) {
-    found = sight(grid, observer, target)
+    found = sight(grid, observer, target, target_height)
     points = points_between(grid, observer.viewpoint, target)
     has_gap = grid.height(target) is none or points.any(point => not is_known(grid, point))
-    blockers = points.filter(point => blocks(grid, observer, target, 0, point) == true)
+    blockers = points.filter(point => blocks(grid, observer, target, target_height, point) == true)
     if blockers.is_empty() {
       expect found == if has_gap { :unknown } else { :visible }
       continue
@@ -75,10 +76,11 @@ test "every sight line agrees with the model" (seed: u32) {
     :hidden(Obstruction { ridge, extra_height, crosses_gap }) =
       found else panic("the model says that {target} is hidden")
 
+    lift = target_height + extra_height
     expect crosses_gap == has_gap
-    expect blockers.all(point => blocks(grid, observer, target, extra_height, point) == false)
+    expect blockers.all(point => blocks(grid, observer, target, lift, point) == false)
     expect blockers.any(point => {
-      blocks(grid, observer, target, extra_height - 1, point) == true
+      blocks(grid, observer, target, lift - 1, point) == true
         and point.supports.any(((near, _)) => near == ridge)
     })
   }

@@ -101,6 +101,17 @@ fn raised(grid: Grid, target: Cell, lift: Int) -> Grid {
   Grid.new(grid.columns, heights, grid.spacing)
 }
 
+test "a target is seen as its cell would be, if that alone were so much higher" (
+  seed: u32,
+  target_height: u8,
+) {
+  (grid, observer) = random_world(seed, 9)
+  for target in cells_of(grid) {
+    expect sight(grid, observer, target, target_height)
+      == sight(raised(grid, target, target_height), observer, target)
+  }
+}
+
 test "the extra height is enough, and one unit less isn't" (seed: u32) {
   (grid, observer) = random_world(seed, 9)
   for target in cells_of(grid) {

@@ -8,6 +8,27 @@ test "a view agrees with each sight line" (seed: u32) {
   expect seen.sights == cells_of(grid).map(target => seen.at(target))
 }
 
+test "a view of targets agrees with each sight line, and keeps its skyline" (seed: u32) {
+  (grid, observer) = random_world(seed, 24)
+  target_height = each(1, 4, 700)
+  seen = view(grid, observer, bearing_count: 8, target_height: target_height)
+  expect seen.sights == cells_of(grid).map(target => sight(grid, observer, target, target_height))
+  expect seen.skyline == view(grid, observer, bearing_count: 8).skyline
+}
+
+test "a taller target is never hidden where a shorter one was visible" (
+  seed: u32,
+  short: u8,
+  lift: u8,
+) {
+  (grid, observer) = random_world(seed, 16)
+  before = view(grid, observer, bearing_count: 0, target_height: short)
+  after = view(grid, observer, bearing_count: 0, target_height: Int(short) + lift)
+  for target in cells_of(grid) {
+    if before.at(target) == :visible { expect after.at(target) == :visible }
+  }
+}
+
 test "a view with many wedges and long runs agrees with each sight line" {
   (grid, observer) = random_world(u32(each(0..24)), 120)
   expect view(grid, observer).sights == cells_of(grid).map(target => sight(grid, observer, target))
@@ -73,7 +94,9 @@ test "a view agrees with each sight line at the limits of every length" {
     planet_radius: each(500_000_000, 100_000_000_000),
   }
 
-  expect view(grid, observer).sights == cells_of(grid).map(target => sight(grid, observer, target))
+  target_height = each(0, 100_000_000_000)
+  expect view(grid, observer, target_height: target_height).sights
+    == cells_of(grid).map(target => sight(grid, observer, target, target_height))
 }
 
 // Walking every line across this sea would take far longer than a test may run.
