@@ -25,26 +25,43 @@ pub proof fn view_agrees_with_sight(
   observer: Observer,
   bearing_count: Int,
   cell: Cell,
+  target_height: Int,
 ) {
-  claim if viewshed.view(grid, observer, bearing_count) returns view {
-    view.at(cell) == viewshed.sight(grid, observer, cell)
+  claim if viewshed.view(grid, observer, bearing_count, target_height) returns view {
+    view.at(cell) == viewshed.sight(grid, observer, cell, target_height)
   }
 
-  if viewshed.view(grid, observer, bearing_count) returns view
+  if viewshed.view(grid, observer, bearing_count, target_height) returns view
       and view.at(cell) is :hidden(in_view)
-      and viewshed.sight(grid, observer, cell) returns :hidden(alone) {
+      and viewshed.sight(grid, observer, cell, target_height) returns :hidden(alone) {
     scene = Scene.new(grid, observer)
-    obstruction_is_unique(scene, ray_to(scene, cell), in_view, alone)
+    obstruction_is_unique(scene, ray_to(scene, cell), target_height, in_view, alone)
   }
 }
 
-proof fn obstruction_is_unique(scene: Scene, ray: Ray, a: Obstruction, b: Obstruction) {
-  require is_obstruction(a, scene, ray, 0), is_obstruction(b, scene, ray, 0)
+proof fn obstruction_is_unique(
+  scene: Scene,
+  ray: Ray,
+  target_height: Int,
+  a: Obstruction,
+  b: Obstruction,
+) {
+  require is_obstruction(a, scene, ray, target_height), is_obstruction(b, scene, ray, target_height)
 
   claim a == b
 
-  more_lift_never_blocks(scene, ray, a.extra_height, b.extra_height - 1)
-  more_lift_never_blocks(scene, ray, b.extra_height, a.extra_height - 1)
+  more_lift_never_blocks(
+    scene,
+    ray,
+    target_height + a.extra_height,
+    target_height + b.extra_height - 1,
+  )
+  more_lift_never_blocks(
+    scene,
+    ray,
+    target_height + b.extra_height,
+    target_height + a.extra_height - 1,
+  )
   prove every axis: Axis {
     every step in 1..steps(ray, axis) {
       every other: Axis {
@@ -66,24 +83,25 @@ pub proof fn raising_the_eye_hides_nothing(
   low: Observer,
   high: Observer,
   cell: Cell,
+  target_height: Int,
   bearings_before: Int,
   bearings_after: Int,
 ) {
   require can_observe(grid, low), can_observe(grid, high), is_raised(low, high)
 
-  claim if viewshed.sight(grid, low, cell) returns :visible
-      and viewshed.sight(grid, high, cell) returns after {
+  claim if viewshed.sight(grid, low, cell, target_height) returns :visible
+      and viewshed.sight(grid, high, cell, target_height) returns after {
     after is :visible
   }
 
-  claim if viewshed.view(grid, low, bearings_before) returns before
-      and viewshed.view(grid, high, bearings_after) returns after {
+  claim if viewshed.view(grid, low, bearings_before, target_height) returns before
+      and viewshed.view(grid, high, bearings_after, target_height) returns after {
     if before.at(cell) is :visible { after.at(cell) is :visible }
   }
 
   if grid.has(cell) {
     below = Scene.new(grid, low)
-    no_new_obstacle(below, Scene.new(grid, high), ray_to(below, cell))
+    no_new_obstacle(below, Scene.new(grid, high), ray_to(below, cell), target_height)
   }
 }
 
@@ -91,29 +109,39 @@ spec fn is_raised(low: Observer, high: Observer) -> Bool {
   high == Observer { ..low, eye_height: high.eye_height } and high.eye_height >= low.eye_height
 }
 
-proof fn no_new_obstacle(low: Scene, high: Scene, ray: Ray) {
+proof fn no_new_obstacle(low: Scene, high: Scene, ray: Ray, target_height: Int) {
   require identical(low.grid, high.grid), is_raised(low.observer, high.observer)
 
-  claim if is_blocked(high, ray, 0) { is_blocked(low, ray, 0) }
+  claim if is_blocked(high, ray, target_height) { is_blocked(low, ray, target_height) }
   claim if meets_gap(high, ray) { meets_gap(low, ray) }
 
   prove every axis: Axis {
     every step in 1..steps(ray, axis) {
-      (blocks(low, ray, axis, step, 0) or not blocks(high, ray, axis, step, 0))
+      (blocks(low, ray, axis, step, target_height)
+          or not blocks(high, ray, axis, step, target_height))
         and (ground(low, ray, axis, step) is none) == (ground(high, ray, axis, step) is none)
     }
   } by {
-    everything_sinks_alike(low, high, ray, axis, step)
+    everything_sinks_alike(low, high, ray, axis, step, target_height)
   }
 }
 
 // Seen from a higher eye, the ground sinks by the whole lift, and the sight line by only a part.
-proof fn everything_sinks_alike(low: Scene, high: Scene, ray: Ray, axis: Axis, step: Int) {
+proof fn everything_sinks_alike(
+  low: Scene,
+  high: Scene,
+  ray: Ray,
+  axis: Axis,
+  step: Int,
+  target_height: Int,
+) {
   require identical(low.grid, high.grid), is_raised(low.observer, high.observer)
   require 1 <= step < steps(ray, axis)
 
   claim (ground(low, ray, axis, step) is none) == (ground(high, ray, axis, step) is none)
-  claim if blocks(high, ray, axis, step, 0) { blocks(low, ray, axis, step, 0) }
+  claim if blocks(high, ray, axis, step, target_height) {
+    blocks(low, ray, axis, step, target_height)
+  }
 
   lift = (high.observer.eye_height - low.observer.eye_height) * unit(low)
   side = side_crossed(ray, axis, step) / steps(ray, axis)
@@ -130,6 +158,11 @@ proof fn everything_sinks_alike(low: Scene, high: Scene, ray: Ray, axis: Axis, s
     lift,
   )
   prove sinks(ground(low, ray, axis, step), ground(high, ray, axis, step), lift * steps(ray, axis))
+  prove lift * step <= lift * steps(ray, axis)
+  if level_at(low, ray.east, ray.south) is some(foot) {
+    top = foot + target_height * unit(low)
+    prove (foot - lift + target_height * unit(high)) * step == top * step - lift * step
+  }
 }
 
 spec fn sinks(before: Int?, after: Int?, amount: Int) -> Bool {
@@ -142,6 +175,7 @@ pub proof fn extra_height_is_exact(
   raised: Grid,
   observer: Observer,
   target: Cell,
+  target_height: Int,
   lift: Size,
   bearings_before: Int,
   bearings_after: Int,
@@ -150,25 +184,26 @@ pub proof fn extra_height_is_exact(
   require differs_only_at(grid, raised, target)
   require grid.height(target) is some(height) and raised.height(target) == height + lift
 
-  claim if viewshed.sight(grid, observer, target) returns :hidden(obstruction)
-      and viewshed.sight(raised, observer, target) returns after {
+  claim if viewshed.sight(grid, observer, target, target_height) returns :hidden(obstruction)
+      and viewshed.sight(raised, observer, target, target_height) returns after {
     is_outcome_of_lift(after, obstruction, lift)
   }
 
-  claim if viewshed.view(grid, observer, bearings_before) returns first
+  claim if viewshed.view(grid, observer, bearings_before, target_height) returns first
       and first.at(target) is :hidden(obstruction)
-      and viewshed.view(raised, observer, bearings_after) returns second {
+      and viewshed.view(raised, observer, bearings_after, target_height) returns second {
     is_outcome_of_lift(second.at(target), obstruction, lift)
   }
 
-  view_agrees_with_sight(grid, observer, bearings_before, target)
-  view_agrees_with_sight(raised, observer, bearings_after, target)
+  view_agrees_with_sight(grid, observer, bearings_before, target, target_height)
+  view_agrees_with_sight(raised, observer, bearings_after, target, target_height)
   before = Scene.new(grid, observer)
   ray = ray_to(before, target)
-  if viewshed.sight(grid, observer, target) returns :hidden(obstruction) {
-    only_the_target_moves(before, Scene.new(raised, observer), ray, lift)
-    more_lift_never_blocks(before, ray, obstruction.extra_height, lift)
-    more_lift_never_blocks(before, ray, lift, obstruction.extra_height - 1)
+  if viewshed.sight(grid, observer, target, target_height) returns :hidden(obstruction) {
+    only_the_target_moves(before, Scene.new(raised, observer), ray, target_height, lift)
+    (needed, reached) = (target_height + obstruction.extra_height, target_height + lift)
+    more_lift_never_blocks(before, ray, needed, reached)
+    more_lift_never_blocks(before, ray, reached, needed - 1)
   }
 }
 
@@ -192,14 +227,20 @@ spec fn differs_only_at(a: Grid, b: Grid, target: Cell) -> Bool {
     }
 }
 
-proof fn only_the_target_moves(before: Scene, after: Scene, ray: Ray, lift: Int) {
+proof fn only_the_target_moves(
+  before: Scene,
+  after: Scene,
+  ray: Ray,
+  target_height: Int,
+  lift: Int,
+) {
   spec target = before.cell_at(ray.east, ray.south)
 
   require before.observer == after.observer, differs_only_at(before.grid, after.grid, target)
   require before.grid.height(target) is some(height) and after.grid.height(target) == height + lift
   require ray.east != 0 or ray.south != 0
 
-  claim is_blocked(after, ray, 0) == is_blocked(before, ray, lift)
+  claim is_blocked(after, ray, target_height) == is_blocked(before, ray, target_height + lift)
   claim meets_gap(after, ray) == meets_gap(before, ray)
 
   prove sinks(
@@ -210,7 +251,8 @@ proof fn only_the_target_moves(before: Scene, after: Scene, ray: Ray, lift: Int)
   prove every axis: Axis {
     every step in 1..steps(ray, axis) {
       ground(after, ray, axis, step) == ground(before, ray, axis, step)
-        and blocks(after, ray, axis, step, 0) == blocks(before, ray, axis, step, lift)
+        and blocks(after, ray, axis, step, target_height)
+          == blocks(before, ray, axis, step, target_height + lift)
         and is_over_grid(after, ray, axis, step) == is_over_grid(before, ray, axis, step)
     }
   } by {
@@ -245,6 +287,7 @@ pub proof fn nothing_is_seen_through_a_wall(
   grid: Grid,
   observer: Observer,
   target: Cell,
+  target_height: Int,
   left: Cell,
   right: Cell,
   bearing_count: Int,
@@ -252,29 +295,36 @@ pub proof fn nothing_is_seen_through_a_wall(
   require can_observe(grid, observer), grid.has(target)
   require (left.column - right.column).abs() <= 1, (left.row - right.row).abs() <= 1
 
-  claim if viewshed.sight(grid, observer, target) returns :visible {
-    clears_join(Scene.new(grid, observer), target, left, right)
+  claim if viewshed.sight(grid, observer, target, target_height) returns :visible {
+    clears_join(Scene.new(grid, observer), target, target_height, left, right)
   }
 
-  claim if viewshed.view(grid, observer, bearing_count) returns view
+  claim if viewshed.view(grid, observer, bearing_count, target_height) returns view
       and view.at(target) is :visible {
-    clears_join(Scene.new(grid, observer), target, left, right)
+    clears_join(Scene.new(grid, observer), target, target_height, left, right)
   }
 
   scene = Scene.new(grid, observer)
-  clear_line_clears_join(scene, ray_to(scene, target), target, left, right)
+  clear_line_clears_join(scene, ray_to(scene, target), target, target_height, left, right)
 }
 
 // If the sight line passes through `left`, or between it and `right`, the ground there is known and
 // isn't above the line.
-spec fn clears_join(scene: Scene, target: Cell, left: Cell, right: Cell) -> Bool {
+spec fn clears_join(
+  scene: Scene,
+  target: Cell,
+  target_height: Int,
+  left: Cell,
+  right: Cell,
+) -> Bool {
   // Each end counts for the other's distance from the line. The crossing is `step / count` of the
   // way to the target.
   left_weight = turn(scene, target, right)
   right_weight = turn(scene, left, target)
   (step, count) = (turn(scene, left, right), left_weight + right_weight)
   if not (left_weight > 0 and right_weight >= 0 and 0 < step < count) { return true }
-  top = level_of(scene, target) else return false
+  foot = level_of(scene, target) else return false
+  top = foot + target_height * unit(scene)
   left_level = level_of(scene, left) else return false
   if right_weight == 0 { return left_level * count <= top * step }
   right_level = level_of(scene, right) else return false

@@ -101,7 +101,9 @@ pub fn judge(scene: Scene, ray: Ray, profile: Profile, target_height: TargetHeig
       extra_height = Int((shortfall - 1) / gain_per_unit + 1)
       proof steepest_decides(scene, ray, profile, target_height + extra_height)
       prove blocks(scene, ray, crossing.axis, crossing.step, target_height + extra_height - 1)
-      return :hidden(Obstruction { ridge: ray.ridge(scene, crossing), extra_height, crosses_gap })
+      ridge = ray.ridge(scene, crossing)
+      prove is_ridge(scene, ray, crossing.axis, crossing.step, ridge)
+      return :hidden(Obstruction { ridge, extra_height, crosses_gap })
     }
   }
 

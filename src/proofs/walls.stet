@@ -1,10 +1,19 @@
 part of proved
 
-proof fn clear_line_clears_join(scene: Scene, ray: Ray, target: Cell, left: Cell, right: Cell) {
+proof fn clear_line_clears_join(
+  scene: Scene,
+  ray: Ray,
+  target: Cell,
+  target_height: Int,
+  left: Cell,
+  right: Cell,
+) {
   require scene.grid.has(target), target == scene.cell_at(ray.east, ray.south)
   require (left.column - right.column).abs() <= 1, (left.row - right.row).abs() <= 1
 
-  claim if is_sight_along(:visible, scene, ray, 0) { clears_join(scene, target, left, right) }
+  claim if is_sight_along(:visible, scene, ray, target_height) {
+    clears_join(scene, target, target_height, left, right)
+  }
 
   (left_weight, right_weight) = (turn(scene, target, right), turn(scene, left, target))
   (step, count) = (turn(scene, left, right), left_weight + right_weight)
@@ -19,7 +28,9 @@ proof fn clear_line_clears_join(scene: Scene, ray: Ray, target: Cell, left: Cell
     prove level_toward(scene, ray, b.0, b.1) == level_of(scene, right)
     axis = axis_joining(a, b)
     stays_over_grid(scene, ray, axis, step)
-    if is_sight_along(:visible, scene, ray, 0) { prove not blocks(scene, ray, axis, step, 0) }
+    if is_sight_along(:visible, scene, ray, target_height) {
+      prove not blocks(scene, ray, axis, step, target_height)
+    }
   }
 }
 
