@@ -35,33 +35,26 @@ pub proof fn view_agrees_with_sight(
       and view.at(cell) is :hidden(in_view)
       and viewshed.sight(grid, observer, cell, target_height) returns :hidden(alone) {
     scene = Scene.new(grid, observer)
-    obstruction_is_unique(scene, ray_to(scene, cell), target_height, in_view, alone)
+    obstructions_agree(scene, ray_to(scene, cell), in_view, target_height, alone, target_height)
   }
 }
 
-proof fn obstruction_is_unique(
+// Each obstruction is for a target of its own height.
+proof fn obstructions_agree(
   scene: Scene,
   ray: Ray,
-  target_height: Int,
   a: Obstruction,
+  a_height: Int,
   b: Obstruction,
+  b_height: Int,
 ) {
-  require is_obstruction(a, scene, ray, target_height), is_obstruction(b, scene, ray, target_height)
+  require is_obstruction(a, scene, ray, a_height), is_obstruction(b, scene, ray, b_height)
 
-  claim a == b
+  claim a.ridge == b.ridge and a.crosses_gap == b.crosses_gap
+  claim a_height + a.extra_height == b_height + b.extra_height
 
-  more_lift_never_blocks(
-    scene,
-    ray,
-    target_height + a.extra_height,
-    target_height + b.extra_height - 1,
-  )
-  more_lift_never_blocks(
-    scene,
-    ray,
-    target_height + b.extra_height,
-    target_height + a.extra_height - 1,
-  )
+  more_lift_never_blocks(scene, ray, a_height + a.extra_height, b_height + b.extra_height - 1)
+  more_lift_never_blocks(scene, ray, b_height + b.extra_height, a_height + a.extra_height - 1)
   prove every axis: Axis {
     every step in 1..steps(ray, axis) {
       every other: Axis {
@@ -167,6 +160,71 @@ proof fn everything_sinks_alike(
 
 spec fn sinks(before: Int?, after: Int?, amount: Int) -> Bool {
   if before is some(level) { after == level - amount } else { after is none }
+}
+
+pub proof fn raising_the_target_hides_nothing(
+  grid: Grid,
+  observer: Observer,
+  cell: Cell,
+  short: Int,
+  tall: Int,
+  bearings_before: Int,
+  bearings_after: Int,
+) {
+  require can_observe(grid, observer), 0 <= short <= tall <= 100_000_000_000
+
+  claim if viewshed.sight(grid, observer, cell, short) is :visible {
+    viewshed.sight(grid, observer, cell, tall) is :visible
+  }
+
+  claim if viewshed.view(grid, observer, bearings_before, short) returns before
+      and viewshed.view(grid, observer, bearings_after, tall) returns after {
+    if before.at(cell) is :visible { after.at(cell) is :visible }
+  }
+
+  if grid.has(cell) {
+    scene = Scene.new(grid, observer)
+    more_lift_never_blocks(scene, ray_to(scene, cell), short, tall)
+  }
+}
+
+// The answer for any target follows from the one for bare ground, which is asked for with no target
+// height. `view_agrees_with_sight` carries this over to a view.
+pub proof fn target_uses_up_the_extra_height(
+  grid: Grid,
+  observer: Observer,
+  cell: Cell,
+  target_height: Int,
+) {
+  require can_observe(grid, observer), 0 <= target_height <= 100_000_000_000
+
+  spec bare = viewshed.sight(grid, observer, cell)
+  spec standing = viewshed.sight(grid, observer, cell, target_height)
+
+  claim if bare is :hidden(before) {
+    is_outcome_of_lift(standing, before, target_height)
+  } else {
+    standing == bare
+  }
+
+  claim if bare is :hidden(before) and standing is :hidden(after) {
+    after.ridge == before.ridge
+      and after.extra_height == before.extra_height - target_height
+      and after.crosses_gap == before.crosses_gap
+  }
+
+  if grid.has(cell) {
+    scene = Scene.new(grid, observer)
+    ray = ray_to(scene, cell)
+    more_lift_never_blocks(scene, ray, 0, target_height)
+    if bare is :hidden(before) {
+      more_lift_never_blocks(scene, ray, before.extra_height, target_height)
+      more_lift_never_blocks(scene, ray, target_height, before.extra_height - 1)
+      if standing is :hidden(after) {
+        obstructions_agree(scene, ray, before, 0, after, target_height)
+      }
+    }
+  }
 }
 
 // `raised` is the same land with only the target made higher.
