@@ -152,10 +152,6 @@ proof fn everything_sinks_alike(
   )
   prove sinks(ground(low, ray, axis, step), ground(high, ray, axis, step), lift * steps(ray, axis))
   prove lift * step <= lift * steps(ray, axis)
-  if level_at(low, ray.east, ray.south) is some(foot) {
-    top = foot + target_height * unit(low)
-    prove (foot - lift + target_height * unit(high)) * step == top * step - lift * step
-  }
 }
 
 spec fn sinks(before: Int?, after: Int?, amount: Int) -> Bool {
@@ -218,7 +214,6 @@ pub proof fn target_uses_up_the_extra_height(
     ray = ray_to(scene, cell)
     more_lift_never_blocks(scene, ray, 0, target_height)
     if bare is :hidden(before) {
-      more_lift_never_blocks(scene, ray, before.extra_height, target_height)
       more_lift_never_blocks(scene, ray, target_height, before.extra_height - 1)
       if standing is :hidden(after) {
         obstructions_agree(scene, ray, before, 0, after, target_height)
