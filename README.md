@@ -2,8 +2,9 @@
 
 A Stet package that computes what a raised viewpoint sees of a height grid: which cells are visible,
 hidden or unknown, which ridge blocks each hidden cell, how much higher that cell would have to be,
-and the skyline. It also plans a radio link between two masts. Sight lines are compared in whole
-numbers, so rounding never changes what's visible.
+and the skyline. It can look for bare ground, or for something that stands on it. It also plans a
+radio link between two masts. Sight lines are compared in whole numbers, so rounding never changes
+what's visible.
 
 ## Using it
 
@@ -36,6 +37,13 @@ fn main() {
   if view.skyline[90].horizon is :known(crest) {
     Console.print("the horizon to the east is at {crest.elevation_degrees.to_fixed(1)} degrees")
   }
+
+  // Look for something that stands on the ground: a person, and then a column of smoke.
+  for height in [2, 30] {
+    seen = viewshed.view(grid, observer, target_height: height)
+    count = seen.sights.count(sight => sight is :visible)
+    Console.print("a target {height} m tall is visible on {count} cells")
+  }
 }
 ```
 
@@ -43,20 +51,27 @@ This prints:
 
     behind column 2, by 9 m
     the horizon to the east is at 2.9 degrees
+    a target 2 m tall is visible on 8 cells
+    a target 30 m tall is visible on 12 cells
 
 For a longer example that draws a map, build the demo: `stet build demo/main.stet -o tmp/demo && tmp/demo`.
 
 | Call | What it returns |
 |-|-|
 | `Grid.from_rows(rows, spacing)` | A grid. `Grid.new(columns, heights, spacing)` takes one flat list. |
-| `view(grid, observer, bearing_count: 360)` | A `Sight` for every cell, through `at(cell)` or `sights`, and the `skyline` on evenly spaced bearings. |
-| `sight(grid, observer, target)` | The `Sight` of one cell. |
+| `view(grid, observer, bearing_count: 360, target_height: 0)` | A `Sight` for every cell, through `at(cell)` or `sights`, and the `skyline` on evenly spaced bearings. |
+| `sight(grid, observer, target, target_height: 0)` | The `Sight` of one cell. |
 | `horizon(grid, observer, bearing_degrees)` | The `Horizon` on one bearing, clockwise from north. |
 | `link(grid, observer, target, radio)` | The `Link` from the eye to the top of a mast on one cell. |
 
 - A **`Sight`** is `visible`, `unknown` or `hidden`, with a `ridge`, an `extra_height` and
-  `crosses_gap`. A mast of the extra height clears all known ground. If `crosses_gap` is true, missing
-  ground might still hide it.
+  `crosses_gap`. A target that's taller by the extra height clears all known ground. If `crosses_gap`
+  is true, missing ground might still hide it.
+- The **target height** is how tall the thing is that's being looked for, on whichever cell is asked
+  about. A cell whose ground is hidden becomes visible once the target height reaches its extra
+  height, or unknown if it `crosses_gap`. Until then it keeps its ridge, and its extra height is what's
+  still needed above the target's top. Targets don't hide one another, raise the eye or change the
+  skyline. A cell that's outside the grid or has no height is unknown, however tall the target.
 - A **`Horizon`** is `known(crest)`, `at_least(crest)` if missing ground might stand higher, or
   `unknown` if there's no known ground that way. A crest has a `ridge`, a `distance` and
   `elevation_degrees`. Land beyond the grid isn't counted.
@@ -68,11 +83,11 @@ For a longer example that draws a map, build the demo: `stet build demo/main.ste
 - **Curvature** lowers each cell by distance² / (2 × radius), which is good for distances that are
   small beside the radius. `optical_earth_radius_meters` and `radio_earth_radius_meters` also allow
   for the air's refraction.
-- **Limits.** Heights are `i32`. A side may have up to 10⁶ cells, spacing may be up to 10⁹, and eye
-  height and radius up to 10¹¹. One side of a cell may be up to 1,000 times the other. With
-  curvature, a side of the grid may be up to seven radii long. A skyline may have 0 to 1,000,000
-  bearings. Bad input fails with a `GridError` or a `ViewError`, but a grid that's too large for
-  memory ends the program.
+- **Limits.** Heights are `i32`. A side may have up to 10⁶ cells, spacing may be up to 10⁹, and the
+  radius up to 10¹¹. Eye height and target height may be from 0 to 10¹¹. One side of a cell may be up
+  to 1,000 times the other. With curvature, a side of the grid may be up to seven radii long. A
+  skyline may have 0 to 1,000,000 bearings. Bad input fails with a `GridError` or a `ViewError`, but a
+  grid that's too large for memory ends the program.
 
 ## Planning a radio link
 
@@ -169,11 +184,14 @@ limits above, and keep each height in its place. `view`, `sight`, `horizon` and 
 on bad input.
 
 src/geometry.stet defines the mesh and what blocks a line. In those terms, for `sight` and for every
-cell of a `view`, with any number of bearings that's allowed:
+cell of a `view`, with any number of bearings and any target height that's allowed:
 
-- A cell is hidden exactly when it has a height and known ground rises above its sight line.
-  Otherwise it's unknown if it has no height or the line crosses missing data, and visible if not.
-- Raising the eye leaves every visible cell visible.
+- A cell is hidden exactly when it has a height and known ground rises above its sight line,
+  which ends at the target's top. Otherwise it's unknown if it has no height or the line crosses
+  missing data, and visible if not.
+- Raising the eye leaves every visible cell visible, and so does a greater target height.
+- A target height changes the answer for bare ground only if that's `hidden`, and then just as
+  described above: the same ridge and so much less extra height, until none is needed.
 - Raising a hidden target by its extra height clears all known ground. With one unit less, the
   ground at the reported ridge still blocks it. `crosses_gap` is right too.
 - The ridge is where the known ground looks highest, or the farthest such place. On a join, it's
@@ -202,10 +220,11 @@ src/fresnel.stet defines the room that a link has and needs, with no rounding. I
   height does. Asking again with any allowed height gives a verdict that agrees.
 - Swapping the ends, with their heights, keeps the verdict, the gap and the margin, and swaps the two
   least heights.
-- With no mast and a wavelength of 0, a link is clear, blocked or unknown just where `sight` says
-  visible, hidden or unknown. A hidden target's least mast is then its extra height.
-- At any wavelength, a clear link's target is visible, or is hidden by no more than the mast's height
-  with no gap on the way.
+- With no mast and a wavelength of 0, a link is clear, blocked or unknown just where `sight`, with
+  no target height, says visible, hidden or unknown. A hidden target's least mast is then its extra
+  height.
+- At any wavelength, the ground at a clear link's target is visible, or is hidden by no more than the
+  mast's height with no gap on the way.
 
 No arithmetic in the package overflows, and no index is out of range. `sight` and the cells of a
 `view` always end and never panic. The same goes for finding a horizon, apart from one check, and
@@ -224,7 +243,8 @@ every bearing, and would be a panic.
 - That a ray runs within 0.03 degrees of its bearing, on the thinnest cells that a grid may have.
 - That a closed wall stands above level on every bearing, and that a closed band of missing cells
   leaves no horizon `known`. Tests draw them in random shapes.
-- That the skyline and `horizon` give the very same floats for a bearing.
+- That the skyline and `horizon` give the very same floats for a bearing, and that the target height
+  changes none of the skyline's.
 - Which error a bad input gets.
 - That missing data doesn't make a view much slower. test/gaps.stet times seven kinds of gap on three
   shapes of grid.
