@@ -183,52 +183,57 @@ A link across 1,000 cells takes 2 to 6 ms on one core, and one across a million 
 limits above, and keep each height in its place. `view`, `sight`, `horizon` and `link` fail exactly
 on bad input.
 
-src/geometry.stet defines the mesh and what blocks a line. In those terms, for `sight` and for every
-cell of a `view`, with any number of bearings and any target height that's allowed:
+In the rules below, "ground" means the places where a line crosses a join or a cell's center, as
+src/geometry.stet defines them. Nothing is proved of the land between those places. That matters most
+for a link on a coarse grid, which can be `clear` and still lack room between two crossings.
+
+For `sight`, and for every cell of a `view`, at any target height:
 
 - A cell is hidden exactly when it has a height and known ground rises above its sight line,
   which ends at the target's top. Otherwise it's unknown if it has no height or the line crosses
   missing data, and visible if not.
 - Raising the eye leaves every visible cell visible, and so does a greater target height.
-- A target height changes the answer for bare ground only if that's `hidden`, and then just as
-  described above: the same ridge and so much less extra height, until none is needed.
+- A target height matters only where the bare ground is hidden. It comes off the cell's extra height,
+  and the ridge stays the same. Once none is left, the cell is visible, or unknown if there's a gap.
 - Raising a hidden target by its extra height clears all known ground. With one unit less, the
-  ground at the reported ridge still blocks it. `crosses_gap` is right too.
+  ground at the reported ridge still blocks it.
+- `crosses_gap` is true exactly when the line crosses missing data.
 - The ridge is where the known ground looks highest, or the farthest such place. On a join, it's
   named as the higher end, then the one closer to the crossing, then the one fewer columns plus rows
   from the viewpoint, and last the more northern.
 - `view` and `sight` give the same answer, ridge and all. `sights` lists those answers row by row.
 - No cell is visible through a wall or across a band of missing cells. Wherever a visible cell's line
   passes through a center or between two neighbors, diagonal ones too, they have heights and the
-  ground there isn't above the line. This claim has its own definition of a join.
+  ground there isn't above the line.
 
-For `horizon` and the skyline, the proofs start from the sine and cosine of the bearing:
+For `horizon` and the skyline, taking the bearing's sine and cosine and `atan2` on trust:
 
-- The ray that's followed ends beyond any grid, and strays from that direction by at most 0.501 of a
+- A bearing is followed to the grid's edge, along a ray that strays from it by at most 0.501 of a
   cell in a million.
 - No known ground under the ray looks higher than the crest, whose ridge is chosen as above.
 - The crest's distance is that of the same ground, to 12 digits. Its elevation is what `atan2` gives
   for that ground's height above the eye and that distance.
-- The answer is `unknown` exactly when there's no known ground. Otherwise it's `at_least` exactly when
-  there's a gap.
-- The skyline has as many bearings as were asked for, evenly spaced from 0 degrees.
+- The answer is `unknown` exactly when the ray crosses no known ground. Otherwise it's `at_least` if
+  the ray crosses missing data, and `known` if not.
+- The skyline has as many bearings as were asked for, evenly spaced from 0 degrees. It says nothing of
+  the land between them, so it can miss a narrow peak.
 
-src/fresnel.stet defines the room that a link has and needs, with no rounding. In those terms:
+For `link`, with the room that's needed worked out exactly, as src/fresnel.stet defines it:
 
-- The verdict, the gap, the margin and the tightest place are as described above.
+- The verdict, the gap, the margin and the tightest place are as "Planning a radio link" describes.
 - Each least height leaves enough room over the known ground, as does any greater height, and no lower
-  height does. Asking again with any allowed height gives a verdict that agrees.
+  height does. So asking again gives `clear` or `unknown` from that height up to the limit, and
+  `grazing` or `blocked` below it.
 - Swapping the ends, with their heights, keeps the verdict, the gap and the margin, and swaps the two
   least heights.
 - With no mast and a wavelength of 0, a link is clear, blocked or unknown just where `sight`, with
   no target height, says visible, hidden or unknown. A hidden target's least mast is then its extra
   height.
-- At any wavelength, the ground at a clear link's target is visible, or is hidden by no more than the
-  mast's height with no gap on the way.
+- If a link is clear, at any wavelength, the top of its mast is visible from the eye.
 
-No arithmetic in the package overflows, and no index is out of range. `sight` and the cells of a
-`view` always end and never panic. The same goes for finding a horizon, apart from one check, and
-for `link`, given enough stack for arithmetic on numbers of under 500 bits.
+No arithmetic in the package overflows, and no index is out of range. Given enough memory and stack,
+`sight`, `horizon`, `link` and the cells of a `view` always finish, and only the check below could
+panic. How long they take isn't proved.
 
 ## What's checked at run time
 
@@ -245,9 +250,9 @@ every bearing, and would be a panic.
   leaves no horizon `known`. Tests draw them in random shapes.
 - That the skyline and `horizon` give the very same floats for a bearing, and that the target height
   changes none of the skyline's.
-- Which error a bad input gets.
-- That missing data doesn't make a view much slower. test/gaps.stet times seven kinds of gap on three
-  shapes of grid.
+- Which error a bad input gets, and the defaults for arguments that are left out.
+- That missing data usually doesn't make a view much slower. test/gaps.stet times seven kinds of gap
+  on three shapes of grid. "Speed" gives the exceptions.
 - That a link across 1,000 cells takes under a twentieth of a second, which test/links.stet times.
 - The three radii of the Earth, against the textbook ranges at sea.
 - That the definitions themselves are right. Tests compare sight lines, ridges, crests and links with
