@@ -46,3 +46,53 @@ flat and the viewpoint is (0, 0).
    below level on both bearings 90 and 91. The owner chose exact bearings. README.md didn't warn of it.
 4. **A target that reaches its extra height across a gap is unknown**, and doesn't come into view. It
    behaves as the open question in NOTES.md says, which is the safe reading.
+
+## 2027-01-08, at 9ce6d4b
+
+No new bug was found. The code hasn't changed since the review above, so its slow plain and its four
+questions still stand.
+
+### What was tried
+All of it went through a separate program that imports the package.
+- Other builds: development, optimized, release, JavaScript and WebAssembly. On 2,000 random grids of up
+  to 60 × 60, with gaps and values at the limits, all five gave the same views, horizons and links.
+  Elevations were compared to nine decimals. Every cell of each view agreed with `sight`.
+- Those grids turned by a quarter and framed with missing cells, where the planet was large enough.
+  Each cell kept its answer and extra height, and the skyline turned with the land.
+- Other callers: views from several tasks at once, views inside a parallel loop, a grid in a `const`,
+  and a release with `must only panic explicitly`. All worked.
+- Many small calls. On 3601 × 3601 cells, a million short sight lines take 0.2 s, and 100,000 short
+  links 0.5 s. A view from every cell of a 60 × 60 grid takes 3 s in all.
+- About 170 timed views, of 18 kinds of land, such as coasts, cities, forests and craters, and 14 kinds
+  of gap, with oblong cells too. Keeping only every other row and column was the costliest gap: 31 s at
+  3601 × 3601, against about 6 s whole. That size needs about 600 MB, and rough hills of
+  10,801 × 10,801 take 106 s and 5.4 GB.
+- Horizons aimed at each visible cell on one edge of a tile, and the gaps that README.md and NOTES.md
+  name and the review above doesn't.
+- Not tried: a grid that's too large for memory.
+
+### For the owner to decide
+These follow README.md and NOTES.md, but could hurt a user. Unless one says otherwise, the spacing is
+30, the world is flat, the viewpoint is (0, 0), and the eye height is 2.
+1. **A `known` horizon can miss a peak on the grid's edge, even when it's aimed right at it.** On
+   3601 × 2 zeros, raise (3600, 1) to 3000. It's visible, 1.59 degrees up, on the bearing
+   90.01591549389984. There `horizon` gives `known`, at -0.001 degrees, and it does so too a millionth of
+   a degree farther into the grid. With a third row of zeros, it gives 1.59. That's within the 0.00003
+   degrees that NOTES.md allows a bearing, but a reader of its rule 6 wouldn't expect it. On a rough
+   square tile, such errors grew as the viewpoint neared that edge.
+2. **The floor of a narrow valley is hidden if it runs diagonally.** On 9 × 9 cells of height
+   7 × |row − column|, the floor is level and straight. Yet (1, 1) is hidden by 12, and (8, 8) by 82.
+   Much the same valley along a row, 10 × |row − 4|, is visible from (0, 4) to its far end. That's the
+   price of walls whose cells meet at their corners, and README.md mentions only the walls.
+3. **A link can be `clear` between two walls that fill most of its zone**, since ground to either side
+   isn't counted. Take 2001 × 3 cells, spaced 1, with the middle row at 0 and the others at 100. Along
+   that row, with both ends 10 up and a wavelength of 124,914, the link is clear with a margin of 5.
+   Midway it needs 4.7 m of room, and the walls are 1 m away.
+4. **From a great height, the far side of the Earth is visible**, with no error. Take one row of 2,001
+   zeros, spaced 10,000, on Earth. From a geostationary eye height of 35,786,000, all 20,000 km are
+   visible, where a sphere shows 9,041. From 400 km up, it's 2,260 km against 2,201, and from 10 km up
+   it's right to a cell. Should an eye height that's large beside the radius be refused?
+5. **A valley or a cone is about as slow as README.md's "one even slope".** On 3601 × 3601 cells on
+   Earth, from (1800, 1800), heights of 5 × |row − column| take 169 s. A valley along a row, with gently
+   uneven sides, takes 143 s. A cone of 5000 − 2 × the distance in cells takes 131 s from its top. Rough
+   hills take 6 s. At 1201 × 1201, an eye height of 50 made these two to eight times as fast.
