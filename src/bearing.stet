@@ -39,10 +39,38 @@ pub spec fn follows(ray: Ray, heading: Heading, spacing: Spacing) -> Bool {
   }
 }
 
+// Whether the ray is still over the grid at every step where the heading is, however many cells
+// there are between the viewpoint and the edge beside it. On very thin cells, a float is too coarse
+// a bearing to settle that for the farthest steps.
+pub spec fn reaches_as_far(ray: Ray, heading: Heading, spacing: Spacing) -> Bool {
+  if not spacing.is_valid() { return false }
+  every step in 0..(if is_very_thin(spacing) { 400_000 } else { 1_000_000 }) {
+    every room in 0..1_000_000 {
+      if F64(step) * drift_per_step(heading, spacing) <= F64(room) {
+        step * ray.drift() <= room * ray.length()
+      }
+    }
+  }
+}
+
+spec fn drift_per_step(heading: Heading, spacing: Spacing) -> F64 {
+  columns = (heading.east / F64(spacing.east_west)).abs()
+  rows = (heading.south / F64(spacing.north_south)).abs()
+  longer = max(columns, rows)
+  min(columns / longer, rows / longer)
+}
+
+fn is_very_thin(spacing: Spacing) -> Bool {
+  require spacing.is_valid()
+
+  max(spacing.east_west, spacing.north_south) > 250 * min(spacing.east_west, spacing.north_south)
+}
+
 pub fn ray_toward(bearing_degrees: F64, spacing: Spacing) -> Ray {
   require bearing_degrees.is_finite(), spacing.is_valid()
 
   claim follows(result, heading_of(bearing_degrees), spacing)
+  claim reaches_as_far(result, heading_of(bearing_degrees), spacing)
 
   ray_along(heading_of(bearing_degrees), spacing)
 }
@@ -52,6 +80,7 @@ fn ray_along(heading: Heading, spacing: Spacing) -> Ray {
 
   claim never panics
   claim follows(result, heading, spacing)
+  claim reaches_as_far(result, heading, spacing)
 
   east = heading.east / F64(spacing.east_west)
   south = heading.south / F64(spacing.north_south)

@@ -1,6 +1,6 @@
 // Where the land meets the sky.
 
-import ./bearing { follows, heading_of, ray_toward }
+import ./bearing { follows, heading_of, ray_toward, reaches_as_far }
 import ./geometry { ground, is_named, is_ridge, meets_gap, meets_ground, steps, unit }
 import ./grid { Cell, Spacing }
 import ./ray { Axis, AxisStep, Crossing, Ray }
@@ -22,6 +22,7 @@ pub spec fn is_horizon(horizon: Horizon, scene: Scene, bearing_degrees: F64) -> 
   if not bearing_degrees.is_finite() { return false }
   ray = ray_toward(bearing_degrees, scene.grid.spacing)
   follows(ray, heading_of(bearing_degrees), scene.grid.spacing)
+    and reaches_as_far(ray, heading_of(bearing_degrees), scene.grid.spacing)
     and is_horizon_along(horizon, scene, ray)
 }
 
