@@ -13,7 +13,8 @@
 3. A sight line across missing data is unknown, unless known ground already blocks it.
 4. Raising a hidden target by its reported height clears the known ground, and one unit less doesn't.
 5. The ridge that's reported for a hidden cell really blocks it.
-6. No known ground in a direction stands above the horizon that's reported for it.
+6. No known ground in a direction stands above the horizon that's reported for it, on the grid's edge
+   as well as inside it. A bearing takes in the ground all the way to where it really leaves the grid.
 7. The whole view says the same of a cell as asking about that cell alone.
 8. Nothing is seen through a wall, or across a band of missing cells, even where its cells touch only
    at their corners.
@@ -46,7 +47,10 @@
   So the ground beside a missing cell isn't known, however high the known cell is.
 - Of two ridges or crests that look equally high, the farther is reported.
 - A bearing is followed to about a millionth of a cell for each cell of distance. That's within
-  0.00003 degrees on square cells, and 0.03 degrees on the thinnest that a grid may have.
+  0.00006 degrees on square cells, and 0.06 degrees on the thinnest that a grid may have. It strays
+  toward the viewpoint's own row or column, whichever it runs closer to, counting in cells.
+- A bearing that points at the center of a cell a million columns or rows away is followed exactly.
+  That takes in the rows, the columns and the cells' diagonals.
 - A link's tightest place is chosen by the rounded margin, so it isn't always where the room is
   least by a fraction of a unit.
 - Where two diagonals cross at a link's tightest place, each has its own margin. The ends of both are

@@ -208,8 +208,11 @@ For `sight`, and for every cell of a `view`, at any target height:
 
 For `horizon` and the skyline, taking the bearing's sine and cosine and `atan2` on trust:
 
-- A bearing is followed to the grid's edge, along a ray that strays from it by at most 0.501 of a
-  cell in a million.
+- A bearing is followed along a ray that strays from it by at most 1.001 cells in a million. So the
+  ray may pass just beside a summit that it's aimed at, and find it a little lower.
+- The ray is over the grid at every column that the bearing reaches before it leaves the grid, or at
+  every row if it crosses more rows than columns. If one side of a cell is over 250 times the other,
+  that's proved only for the first 400,000 of them.
 - No known ground under the ray looks higher than the crest, whose ridge is chosen as above.
 - The crest's distance is that of the same ground, to 12 digits. Its elevation is what `atan2` gives
   for that ground's height above the eye and that distance.
@@ -245,7 +248,7 @@ every bearing, and would be a panic.
 - The trigonometry: that the sine and cosine are those of the bearing, clockwise from north and less
   any whole turns, and that `atan2` gives the true elevation. Elevations match a model to 10⁻¹⁰
   degrees on bearings that a ray follows exactly, and to 0.1 degrees among cliffs on others.
-- That a ray runs within 0.03 degrees of its bearing, on the thinnest cells that a grid may have.
+- That a ray runs within 0.06 degrees of its bearing, on the thinnest cells that a grid may have.
 - That a closed wall stands above level on every bearing, and that a closed band of missing cells
   leaves no horizon `known`. Tests draw them in random shapes.
 - That the skyline and `horizon` give the very same floats for a bearing, and that the target height

@@ -1,5 +1,7 @@
 // Turns a compass bearing into a ray.
 
+part proofs/bearing
+
 import ./grid { Spacing, max_side }
 import ./ray { Ray }
 import ./scene { Offset }
@@ -26,30 +28,39 @@ pub fn heading_of(bearing_degrees: F64) -> Heading {
 }
 
 // Whether the ray ends a million cells away, which is beyond any grid, and at that end it's hardly
-// more than half a cell to the side of the heading.
+// more than a cell to the side of the heading.
 pub spec fn follows(ray: Ray, heading: Heading, spacing: Spacing) -> Bool {
   columns = heading.east / F64(spacing.east_west)
   rows = heading.south / F64(spacing.north_south)
   if columns.abs() >= rows.abs() {
     ray.east == (if columns > 0.0 { 1_000_000 } else { -1_000_000 })
-      and F64(ray.south).is_near(1e6 * (rows / columns.abs()), 0.501)
+      and F64(ray.south).is_near(1e6 * (rows / columns.abs()), 1.001)
   } else {
     ray.south == (if rows > 0.0 { 1_000_000 } else { -1_000_000 })
-      and F64(ray.east).is_near(1e6 * (columns / rows.abs()), 0.501)
+      and F64(ray.east).is_near(1e6 * (columns / rows.abs()), 1.001)
   }
 }
 
 // Whether the ray is still over the grid at every step where the heading is, however many cells
-// there are between the viewpoint and the edge beside it. On very thin cells, a float is too coarse
-// a bearing to settle that for the farthest steps.
+// there are between the viewpoint and the edge beside it.
 pub spec fn reaches_as_far(ray: Ray, heading: Heading, spacing: Spacing) -> Bool {
-  if not spacing.is_valid() { return false }
-  every step in 0..(if is_very_thin(spacing) { 400_000 } else { 1_000_000 }) {
+  every step in 0..sure_steps(spacing) {
     every room in 0..1_000_000 {
       if F64(step) * drift_per_step(heading, spacing) <= F64(room) {
         step * ray.drift() <= room * ray.length()
       }
     }
+  }
+}
+
+// On very thin cells, a float can't tell an exact bearing from one that reaches a step farther,
+// once they're very long. The limit is written out, so that it doesn't follow the code.
+spec fn sure_steps(spacing: Spacing) -> Int {
+  Spacing { east_west, north_south } = spacing
+  if east_west <= 250 * north_south and north_south <= 250 * east_west {
+    1_000_000
+  } else {
+    400_000
   }
 }
 
@@ -85,20 +96,35 @@ fn ray_along(heading: Heading, spacing: Spacing) -> Ray {
   east = heading.east / F64(spacing.east_west)
   south = heading.south / F64(spacing.north_south)
   longer = max(east.abs(), south.abs())
-  Ray { east: share_of_max_side(east, longer), south: share_of_max_side(south, longer) }
+
+  // Floats can leave an exact bearing, such as a diagonal's, this far short of the cell at its end.
+  // Under a millionth of a cell can't cost the ray a step.
+  slack = if is_very_thin(spacing) { 2e-6 } else { 9e-7 }
+  ray = Ray {
+    east: share_of_max_side(east, longer, slack),
+    south: share_of_max_side(south, longer, slack),
+  }
+
+  proof drift_is_the_lesser(ray, east.abs() / longer, south.abs() / longer, slack)
+  prove identical(drift_per_step(heading, spacing), min(east.abs() / longer, south.abs() / longer))
+  proof slack_costs_no_step(ray, heading, spacing, slack)
+  ray
 }
 
-fn share_of_max_side(part: F64, whole: F64) -> Offset {
-  proved require part.abs() <= whole, 1e-10 <= whole <= 2.0
+// Rounds toward 0, since a ray that drifted more than its bearing would leave the grid too soon.
+fn share_of_max_side(part: F64, whole: F64, slack: F64) -> Offset {
+  proved require part.abs() <= whole, 1e-10 <= whole <= 2.0, 1e-7 <= slack <= 1e-5
 
   claim never panics
-  claim F64(result).is_near(1e6 * (part / whole), 0.501)
+  claim F64(result).is_near(1e6 * (part / whole), 1.001)
+  claim F64(result.abs()) <= 1e6 * (part.abs() / whole) + slack + 1e-8
   claim if part == whole { result == max_side }
   claim if part == -whole { result == -max_side }
 
-  share = part / whole
-  prove -1.0000001 <= share <= 1.0000001
-  cells = (share * F64(max_side)).round()
-  prove -1000000.7 <= cells <= 1000000.7
-  cells.to_int(-max_side, max_side) else panic("a share is at most 1")
+  share = part.abs() / whole
+  prove 0.0 <= share <= 1.0000001
+  cells = (share * F64(max_side) + slack).floor()
+  prove 0.0 <= cells <= 1000000.7
+  count = cells.to_int(0, max_side) else panic("a share is at most 1")
+  if part < 0.0 { -count } else { count }
 }

@@ -23,7 +23,7 @@ test "the bearing of a ray leads back to that ray" (side: Offset, wider: u16, de
   }
 }
 
-test "on any grid, a ray runs within 0.03 degrees of its bearing" (share_of_turn: u32) {
+test "on any grid, a ray runs within 0.06 degrees of its bearing" (share_of_turn: u32) {
   sides = [1, 7, 1000, 7000, 10_000, 1_000_000, 1_000_000_000]
   bearing = 360.0 * F64(share_of_turn) / F64(1 << 32)
   for east_west in sides {
@@ -31,7 +31,7 @@ test "on any grid, a ray runs within 0.03 degrees of its bearing" (share_of_turn
       grid = Grid.new(1, [0], Spacing { east_west, north_south }) catch _ { continue }
       ray = ray_toward(bearing, grid.spacing)
       followed = F64(ray.east * east_west).atan2(F64(-ray.south * north_south)).to_degrees()
-      expect ((followed - bearing + 540.0) % 360.0).is_near(180.0, 0.03)
+      expect ((followed - bearing + 540.0) % 360.0).is_near(180.0, 0.06)
     }
   }
 }
@@ -48,4 +48,18 @@ test "every finite bearing has a heading of length 1" (bits: u64) {
   if not bearing.is_finite() { return }
   heading = heading_of(bearing)
   expect heading.east.hypot(heading.south).is_near(1.0, 1e-15)
+}
+
+test "an exact bearing is followed exactly on the thinnest cells, a turn either way" (
+  side: Offset,
+) {
+  (east_west, north_south) = each((1, 250), (250, 1), (1, 1000), (1000, 1))
+  for end in [-max_side, max_side] {
+    for ray in [Ray { east: end, south: side }, Ray { east: side, south: end }] {
+      bearing = F64(ray.east * east_west).atan2(F64(-ray.south * north_south)).to_degrees()
+      for turn in [-360.0, 0.0, 360.0] {
+        expect ray_toward(bearing + turn, Spacing { east_west, north_south }) == ray
+      }
+    }
+  }
 }
