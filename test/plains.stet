@@ -1,5 +1,6 @@
 // Checks that a view of a nearly level plain takes at most three times as long as one of open sea.
 
+import random
 import viewshed { Cell, Grid, Observer, Spacing }
 
 const max_slowdown = 3
@@ -11,6 +12,14 @@ fn make_grid(side: Int, height_of: fn(Int, Int) -> Int) -> Grid {
 
 fn patterned_plain(side: Int) -> Grid {
   make_grid(side, (x, y) => (x * x + 3 * y * y + x * y) % 7 % 3)
+}
+
+fn random_plain(side: Int, middle_height: Int, edit rng: random.Rng) -> Grid {
+  make_grid(side, (x, y) => if x == side / 2 and y == side / 2 {
+    middle_height
+  } else {
+    rng.below(3)
+  })
 }
 
 // Looks from the middle, and returns how long that took and how many cells are visible.
@@ -39,7 +48,16 @@ fn keeps_up(title: Str, plain: Grid, eye_height: Int) -> Bool {
 }
 
 fn main() -> u8 {
-  var code: u8 = 0
+  var rng = random.new(1), code: u8 = 0
+
+  // These put the eye at every level, from below the highest ground to above it.
+  for ground in 0..=2 {
+    for eye_height in 0..=3 {
+      plain = random_plain(901, ground, edit rng)
+      if not keeps_up("random, standing on {ground}", plain, eye_height) { code = 1 }
+    }
+  }
+
   for (side, eye_height, expected) in [(1201, 2, 121), (1201, 0, 7), (3601, 0, 64)] {
     plain = patterned_plain(side)
     if not keeps_up("{side} cells wide", plain, eye_height) { return 1 }
