@@ -39,6 +39,8 @@
 - Curvature is accepted up to a grid whose side is seven radii, even where its formula is poor.
 - The skyline is taken on exact, evenly spaced bearings, 360 by default. A peak that falls between
   two of them isn't in it.
+- On Earth, from an eye height of 0 to 3, a view of a plain with evenly mixed heights of 0 to 2 takes
+  at most three times as long as one of open sea.
 - The ridge is the ground that looks highest from the eye, which isn't always the first in the way.
 - A line through a cell's exact center depends on that cell alone.
 - A diagonal join runs straight between its two cells, after curvature has lowered each, as the other

@@ -4,7 +4,14 @@
 import random
 import viewshed { Cell, Grid, Observer, Spacing }
 
-type Terrain = hills | hills_with_gaps | sea | slope
+// A plain is slowest when the eye is near the level of its highest ground.
+table Terrain     | eye_height: Int {
+  hills           | 30
+  hills_with_gaps | 30
+  sea             | 30
+  plain           | 2
+  slope           | 30
+}
 
 // Waves of many lengths and directions, whose heights are in proportion to their lengths.
 fn hill_height(cell: Cell) -> i32 {
@@ -31,6 +38,7 @@ fn make_grid(terrain: Terrain, side: Int) -> Grid {
           hill_height(cell)
         }
         :sea => 0
+        :plain => i32(rng.below(3))
         :slope => i32(2 * column + row)
       })
     }
@@ -50,7 +58,7 @@ fn main() -> u8 {
     for at in [side / 2, 0] {
       observer = Observer {
         viewpoint: Cell { column: at, row: at },
-        eye_height: 30,
+        eye_height: terrain.eye_height,
         planet_radius: viewshed.earth_radius_meters,
       }
 

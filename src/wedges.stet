@@ -233,6 +233,32 @@ pub fn Wedges.profile(self, ray: Ray) -> Profile {
     } else {
       profile.add_strip(@scene, ray, step)
       step -= 1
+
+      // After a poor guess on a plain, each strip would beat the one beyond it, and none could be
+      // skipped. So the strips behind the guess go first, for as long as they promise more.
+      while guessed < step {
+        invariant peak <= guessed and profile.is_sound(@scene, ray)
+        invariant every done in 0..ray.length() {
+          if done == 0 or peak <= done <= guessed or done > step {
+            profile.covers_strip(@scene, ray, done)
+          }
+        }
+
+        decreases step - guessed
+
+        next = wedge.runs[guessed]
+        if can_skip(profile, ray, next, guessed + 1) {
+          guessed += 1
+          proof skipping_is_safe(@scene, sector, profile, ray, next, guessed, guessed)
+
+          // The rest may be low too, and the outer loop skips whole runs of those at once.
+          break
+        }
+
+        if next.ceiling <= run.ceiling { break }
+        guessed += 1
+        profile.add_strip(@scene, ray, guessed)
+      }
     }
   }
 

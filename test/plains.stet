@@ -34,11 +34,15 @@ fn time_view(grid: Grid, eye_height: Int) -> (Duration, Int) {
 }
 
 // A busy machine can spoil a comparison, so one that fails is made again, twice.
-fn keeps_up(title: Str, plain: Grid, eye_height: Int) -> Bool {
+fn keeps_up(title: Str, plain: Grid, eye_height: Int, expected_visible: Int? = none) -> Bool {
   sea = make_grid(plain.columns, (_, _) => 0)
   for _ in 0..3 {
     (at_sea, _) = time_view(sea, eye_height)
-    (took, _) = time_view(plain, eye_height)
+    (took, visible) = time_view(plain, eye_height)
+    if expected_visible is some(expected) and visible != expected {
+      panic("{visible} cells are visible, and not {expected}")
+    }
+
     Console.print("{title}, from {eye_height} up: {took}, against {at_sea} at sea")
     if took <= at_sea * max_slowdown { return true }
   }
@@ -59,13 +63,7 @@ fn main() -> u8 {
   }
 
   for (side, eye_height, expected) in [(1201, 2, 121), (1201, 0, 7), (3601, 0, 64)] {
-    plain = patterned_plain(side)
-    if not keeps_up("{side} cells wide", plain, eye_height) { return 1 }
-    (_, visible) = time_view(plain, eye_height)
-    if visible != expected {
-      Console.print("FAILED, {visible} cells are visible and not {expected}")
-      code = 1
-    }
+    if not keeps_up("{side} cells wide", patterned_plain(side), eye_height, expected) { return 1 }
   }
 
   code

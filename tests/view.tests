@@ -1,3 +1,4 @@
+import random
 import viewshed { Grid, Observer, Sight, Spacing, horizon, sight, view }
 import ./lands { at_corner, cell, cells_of, land, random_world }
 
@@ -32,6 +33,15 @@ test "a taller target is never hidden where a shorter one was visible" (
 test "a view with many wedges and long runs agrees with each sight line" {
   (grid, observer) = random_world(u32(each(0..24)), 120)
   expect view(grid, observer).sights == cells_of(grid).map(target => sight(grid, observer, target))
+}
+
+test "a view of a nearly level plain on Earth agrees with each sight line" (seed: u32) {
+  var rng = random.new(seed), heights = List<i32?>()
+  for _ in 0..50 * 12 { heights.push(i32(rng.below(3))) }
+  grid = Grid.new(50, heights, Spacing.square([30, 300][rng.below(2)]))
+  observer = Observer { ..at_corner(rng.below(4)), planet_radius: viewshed.earth_radius_meters }
+  expect view(grid, observer, bearing_count: 0).sights
+    == cells_of(grid).map(target => sight(grid, observer, target))
 }
 
 test "a view of a long grid agrees with each sight line" (seed: u32) {
