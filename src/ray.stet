@@ -101,8 +101,9 @@ pub fn Ray.crossing(self, scene: Scene, axis: Axis, step: AxisStep) -> Crossing?
 
 // Whether `a` looks higher from the eye than `b`, or looks as high and is farther away.
 pub inline fn Ray.outranks(self, a: Crossing, b: Crossing) -> Bool {
-  lead = a.rise * b.step - b.rise * a.step
-  lead > 0 or (lead == 0 and a.step * @span(b.axis) > b.step * @span(a.axis))
+  // Unsigned factors make these wide products quicker.
+  (a_slope, b_slope) = (a.rise * u32(b.step), b.rise * u32(a.step))
+  a_slope > b_slope or (a_slope == b_slope and a.step * @span(b.axis) > b.step * @span(a.axis))
 }
 
 // The cell that stands for a crossing, of the two beside it.
@@ -239,7 +240,8 @@ inline fn Profile.add(
     return
   }
 
-  crossing = Crossing { axis, step, rise: start * (ray.span(axis) - weight) + end * weight }
+  // As in `outranks`, the factors are unsigned for speed.
+  crossing = Crossing { axis, step, rise: start * u32(ray.span(axis) - weight) + end * u32(weight) }
   if @steepest is some(steepest) and not ray.outranks(crossing, steepest) { return }
   @steepest = crossing
 }
