@@ -9,7 +9,7 @@ import ./src/grid as grids
 import ./src/horizon as horizons { is_horizon }
 import ./src/link as links { is_link_to }
 import ./src/radio as radios { is_allowed }
-import ./src/scene as scenes { Scene, can_observe }
+import ./src/scene as scenes { Scene, can_observe, suits_planet }
 import ./src/sight as sights { is_sight_at }
 import ./src/view as views
 
@@ -51,7 +51,7 @@ pub fn view(
   claim succeeds
     == (can_observe(grid, observer)
       and 0 <= bearing_count <= 1_000_000
-      and 0 <= target_height <= 100_000_000_000)
+      and 0 <= target_height <= 100_000_000_000 and suits_planet(observer, observer.eye_height) and suits_planet(observer, target_height))
   claim if succeeds { result.is_laid_out_like(grid) }
   claim if succeeds {
     every cell: Cell {
@@ -76,7 +76,7 @@ pub fn sight(grid: Grid, observer: Observer, target: Cell, target_height: Int = 
     fails ViewError {
   claim terminates
   claim never panics
-  claim succeeds == (can_observe(grid, observer) and 0 <= target_height <= 100_000_000_000)
+  claim succeeds == (can_observe(grid, observer) and 0 <= target_height <= 100_000_000_000 and suits_planet(observer, observer.eye_height) and suits_planet(observer, target_height))
   claim if succeeds {
     is_sight_at(result, Scene.new(grid, observer), target, target_height)
   }
@@ -90,7 +90,7 @@ pub fn sight(grid: Grid, observer: Observer, target: Cell, target_height: Int = 
 pub fn horizon(grid: Grid, observer: Observer, bearing_degrees: F64) -> Horizon fails ViewError {
   claim terminates
   claim never panics except [heading_of]
-  claim succeeds == (can_observe(grid, observer) and bearing_degrees.is_finite())
+  claim succeeds == (can_observe(grid, observer) and bearing_degrees.is_finite() and suits_planet(observer, observer.eye_height))
   claim if succeeds {
     is_horizon(result, Scene.new(grid, observer), bearing_degrees)
   }
@@ -108,7 +108,7 @@ pub fn link(grid: Grid, observer: Observer, target: Cell, radio: Radio) -> Link
 
   // `big` recurses, to a depth that depends on the size of a number. Ours are under 500 bits.
   claim never panics except ["deep recursion"]
-  claim succeeds == (can_observe(grid, observer) and is_allowed(radio))
+  claim succeeds == (can_observe(grid, observer) and is_allowed(radio) and suits_planet(observer, observer.eye_height) and suits_planet(observer, radio.mast_height))
   claim if succeeds { is_link_to(result, Scene.new(grid, observer), target, radio) }
 
   scene = Scene.new(grid, observer)

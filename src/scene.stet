@@ -73,6 +73,11 @@ pub spec fn can_observe(grid: Grid, observer: Observer) -> Bool {
     }
 }
 
+// Whether an eye, a target or a mast may be this high, as far as the planet goes.
+pub spec fn suits_planet(observer: Observer, height: Int) -> Bool {
+  if observer.planet_radius is some(radius) { 10 * height <= radius } else { true }
+}
+
 pub fn Scene.new(grid: Grid, observer: Observer) -> Scene fails ViewError {
   claim succeeds == can_observe(grid, observer)
   claim if succeeds { identical(result.grid, grid) and result.observer == observer }

@@ -1,5 +1,6 @@
 // The formula for curvature would see through the planet from a great height, so that's refused.
 
+import random
 import viewshed { Grid, Observer, Radio, horizon, link, sight, view }
 import ./lands { at_corner, cell, hidden, land }
 
@@ -50,4 +51,38 @@ test "a target or a mast that tall is refused, whichever cell is asked about" {
   expect view(grid, on_earth(0), target_height: height) fails _
   expect sight(grid, on_earth(0), target, height) fails _
   expect link(grid, on_earth(0), target, mast(height)) fails _
+}
+
+// How far it is along a real sphere to the horizon.
+fn range_on_sphere(radius: Int, height: Int) -> F64 {
+  F64(radius) * (F64(radius) / F64(radius + height)).acos()
+}
+
+fn expect_unless_refused<E>(holds: fn() -> Bool fails E) {
+  expect holds() catch _ { true }
+}
+
+test "no answer sees more than 4.1% farther than a sphere allows, from any height" (seed: u32) {
+  var rng = random.new(seed)
+  radius = 1000 + rng.below([1000, 10_000_000, 10_000_000_000][rng.below(3)])
+  spacing = radius / 200
+  sea = land([List.filled(630, 0)], spacing)
+  heights = [0, rng.below(radius / 10), radius / 10, rng.below(radius), rng.below(9 * radius)]
+  (eye_height, height) = (heights[rng.below(5)], heights[rng.below(5)])
+  observer = Observer { ..at_corner(eye_height), planet_radius: radius }
+
+  // The grid may be out by a cell.
+  to_horizon = 1.041 * range_on_sphere(radius, eye_height) + F64(spacing)
+  to_target = to_horizon + 1.041 * range_on_sphere(radius, height)
+  beyond = 1 + try (to_target / F64(spacing)).floor().to_int()
+
+  target = cell(beyond, 0)
+  expect_unless_refused(
+    () => view(sea, observer, 0, height).sights[beyond..].all(found => found is :hidden(_))
+  )
+  expect_unless_refused(() => sight(sea, observer, target, height) is :hidden(_))
+  expect_unless_refused(() => link(sea, observer, target, mast(height)).verdict is :blocked)
+  expect_unless_refused(
+    () => horizon(sea, observer, 90.0) is :known(crest) and crest.distance <= to_horizon
+  )
 }
