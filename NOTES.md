@@ -19,7 +19,8 @@
 8. Nothing is seen through a wall, or across a band of missing cells, even where its cells touch only
    at their corners.
 9. A link is the same from either end. Swapping the ends, with their heights, keeps the verdict, the
-   gap and the margin, and swaps the two least heights.
+   gap and the margin, and swaps the two least heights. It's refused for its heights from both ends
+   or from neither.
 10. Each of a link's least heights leaves enough room over the known ground, as does any greater
     height, and one unit less doesn't, unless it's 0.
 11. With no mast and a wavelength of 0, a link is clear, blocked or unknown just where its target's
@@ -37,6 +38,7 @@
   even behind a ridge.
 - A line that just touches the ground clears it, so level ground is visible from an eye height of 0.
 - Curvature is accepted up to a grid whose side is seven radii, even where its formula is poor.
+  The limit of a tenth of the radius is on heights above the ground, and not on the ground's own.
 - The skyline is taken on exact, evenly spaced bearings, 360 by default. A peak that falls between
   two of them isn't in it.
 - On Earth, from an eye height of 0 to 3, a view of a plain with evenly mixed heights of 0 to 2 takes
@@ -62,3 +64,5 @@
   number of bearings and the target height. They're refused whichever cell is asked about.
 - If a link has several bad values, the error is for the first of the observer, the mast, the
   wavelength and the percentage. They're refused whatever the target is.
+- A height that's over a tenth of the radius is reported only if nothing else is wrong with the call,
+  and the eye's before the target's or the mast's.

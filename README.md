@@ -83,6 +83,11 @@ For a longer example that draws a map, build the demo: `stet build demo/main.ste
 - **Curvature** lowers each cell by distance² / (2 × radius), which is good for distances that are
   small beside the radius. `optical_earth_radius_meters` and `radio_earth_radius_meters` also allow
   for the air's refraction.
+- **With curvature, an eye, a target or a mast may be at most a tenth of the radius high,** which is
+  637,100 m on Earth. The range over level ground is about 4% too long there, and from much higher
+  the formula would see through the planet. So a greater height fails with `eye_too_high_for_planet`,
+  `target_too_high_for_planet` or `mast_too_high_for_planet`, whichever cell is asked about. The extra
+  heights and least heights that are reported may be above this limit.
 - **Limits.** Heights are `i32`. A side may have up to 10⁶ cells, spacing may be up to 10⁹, and the
   radius up to 10¹¹. Eye height and target height may be from 0 to 10¹¹. One side of a cell may be up
   to 1,000 times the other. With curvature, a side of the grid may be up to seven radii long. A
@@ -145,7 +150,8 @@ of the 10.6 that are needed.
 - A **`Radio`** has a `mast_height` from 0 to 10¹¹, `wavelength_millionths` from 0 to 10¹², and a
   `zone_percentage` from 0 to 100, which is 60 by default. Any other value fails with a `RadioError`
   that says which, and a bad observer with a `ViewError`. A wavelength of 0 stands for light, so it
-  tells how tall a lookout's tower must be.
+  tells how tall a lookout's tower must be. With curvature, a mast is also limited to a tenth of the
+  radius.
 - The **`verdict`** is the first that fits: `blocked` if known ground rises above the line, `grazing`
   if it leaves too little room, `unknown` if the line crosses missing data, and otherwise `clear`.
 - The **`clearance`** has the rest of the answer, and says whether the line `crosses_gap`. A target
@@ -156,7 +162,7 @@ of the 10.6 that are needed.
   ends of both joins if two tie there.
 - **`least_mast_height`** and **`least_eye_height`** are the lowest heights, from 0 up, that leave
   enough room over all known ground, each with the other end as it was given. They may be lower than
-  what was given, or above the limit of 10¹¹.
+  what was given, or above the limits of 10¹¹ and a tenth of the radius.
 
 ## Speed
 
@@ -181,7 +187,8 @@ A link across 1,000 cells takes 2 to 6 ms on one core, and one across a million 
 
 `Grid.new` and `Grid.from_rows` accept exactly the rectangles that aren't empty and are within the
 limits above, and keep each height in its place. `view`, `sight`, `horizon` and `link` fail exactly
-on bad input.
+on bad input, which includes a height that's too great for the planet. The rules below are about the
+calls that aren't refused.
 
 In the rules below, "ground" means the places where a line crosses a join or a cell's center, as
 src/geometry.stet defines them. Nothing is proved of the land between those places. That matters most
@@ -228,7 +235,7 @@ For `link`, with the room that's needed worked out exactly, as src/fresnel.stet 
   height does. So asking again gives `clear` or `unknown` from that height up to the limit, and
   `grazing` or `blocked` below it.
 - Swapping the ends, with their heights, keeps the verdict, the gap and the margin, and swaps the two
-  least heights.
+  least heights. A link between two cells with heights is refused from both ends or from neither.
 - With no mast and a wavelength of 0, a link is clear, blocked or unknown just where `sight`, with
   no target height, says visible, hidden or unknown. A hidden target's least mast is then its extra
   height.

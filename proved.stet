@@ -14,9 +14,14 @@ import ./src/geometry {
 import ./src/link { is_clearance, verdict_along }
 import ./src/radio { is_allowed }
 import ./src/ray { Axis, Ray }
-import ./src/scene { Scene, can_observe }
+import ./src/scene { Scene, can_observe, suits_planet }
 import ./src/sight { Obstruction, Sight, is_obstruction, is_sight_along, ray_to }
 import ./viewshed { Cell, Clearance, Grid, Link, Observer, Radio }
+
+// Whether the planet allows both the eye, and a target or a mast of this height.
+spec fn ends_suit_planet(observer: Observer, height: Int) -> Bool {
+  suits_planet(observer, observer.eye_height) and suits_planet(observer, height)
+}
 
 // The ridge is the same too, although `view` meets the ground in another order and skips most of
 // it.
@@ -168,6 +173,7 @@ pub proof fn raising_the_target_hides_nothing(
   bearings_after: Int,
 ) {
   require can_observe(grid, observer), 0 <= short <= tall <= 100_000_000_000
+  require ends_suit_planet(observer, tall)
 
   claim if viewshed.sight(grid, observer, cell, short) is :visible {
     viewshed.sight(grid, observer, cell, tall) is :visible
@@ -193,6 +199,7 @@ pub proof fn target_uses_up_the_extra_height(
   target_height: Int,
 ) {
   require can_observe(grid, observer), 0 <= target_height <= 100_000_000_000
+  require ends_suit_planet(observer, target_height)
 
   spec bare = viewshed.sight(grid, observer, cell)
   spec standing = viewshed.sight(grid, observer, cell, target_height)
@@ -405,6 +412,7 @@ pub proof fn link_is_the_same_from_either_end(
   spec swapped = Radio { ..radio, mast_height: observer.eye_height }
 
   require can_observe(grid, observer), is_allowed(radio), grid.height(target) is not none
+  require ends_suit_planet(observer, radio.mast_height)
 
   claim is_swap_of(
     viewshed.link(grid, observer, target, radio),
@@ -418,6 +426,21 @@ pub proof fn link_is_the_same_from_either_end(
       and viewshed.link(grid, opposite, observer.viewpoint, swapped).clearance is some(home) {
     clearance_from_other_end(back, scene, ray, radio, swapped, there, home)
   }
+}
+
+pub proof fn link_is_refused_from_both_ends_or_neither(
+  grid: Grid,
+  observer: Observer,
+  target: Cell,
+  radio: Radio,
+) {
+  spec opposite = Observer { ..observer, viewpoint: target, eye_height: radio.mast_height }
+  spec swapped = Radio { ..radio, mast_height: observer.eye_height }
+
+  require grid.height(observer.viewpoint) is not none, grid.height(target) is not none
+
+  claim (viewshed.link(grid, observer, target, radio) succeeds)
+    == (viewshed.link(grid, opposite, observer.viewpoint, swapped) succeeds)
 }
 
 spec fn is_swap_of(a: Link, b: Link) -> Bool {
@@ -447,6 +470,7 @@ pub proof fn least_heights_are_exact(
   spec new_eye = Observer { ..observer, eye_height: height }
 
   require can_observe(grid, observer), is_allowed(radio), 0 <= height <= 100_000_000_000
+  require ends_suit_planet(observer, radio.mast_height), suits_planet(observer, height)
 
   claim if viewshed.link(grid, observer, target, radio).clearance is some(clearance) {
     (viewshed.link(grid, observer, target, new_mast).verdict is :clear | :unknown)
@@ -475,6 +499,7 @@ pub proof fn link_of_light_is_a_sight_line(
   radio: Radio,
 ) {
   require can_observe(grid, observer), is_allowed(radio)
+  require ends_suit_planet(observer, radio.mast_height)
   require radio.mast_height == 0, radio.wavelength_millionths == 0
 
   claim is_like_sight(
@@ -511,6 +536,7 @@ pub proof fn clear_link_has_its_mast_in_sight(
   radio: Radio,
 ) {
   require can_observe(grid, observer), is_allowed(radio)
+  require ends_suit_planet(observer, radio.mast_height)
 
   claim if viewshed.link(grid, observer, target, radio).verdict is :clear {
     match viewshed.sight(grid, observer, target) {

@@ -51,7 +51,9 @@ pub fn view(
   claim succeeds
     == (can_observe(grid, observer)
       and 0 <= bearing_count <= 1_000_000
-      and 0 <= target_height <= 100_000_000_000 and suits_planet(observer, observer.eye_height) and suits_planet(observer, target_height))
+      and 0 <= target_height <= 100_000_000_000
+      and suits_planet(observer, observer.eye_height)
+      and suits_planet(observer, target_height))
   claim if succeeds { result.is_laid_out_like(grid) }
   claim if succeeds {
     every cell: Cell {
@@ -67,6 +69,8 @@ pub fn view(
   scene = Scene.new(grid, observer)
   count = views.BearingCount.of(bearing_count) else fail :bearing_count_out_of_range
   height = sights.TargetHeight.of(target_height) else fail :target_height_out_of_range
+  scene.check_eye_height()
+  if scene.is_too_high(height) { fail :target_too_high_for_planet }
   views.look_around(scene, count, height)
 }
 
@@ -76,13 +80,19 @@ pub fn sight(grid: Grid, observer: Observer, target: Cell, target_height: Int = 
     fails ViewError {
   claim terminates
   claim never panics
-  claim succeeds == (can_observe(grid, observer) and 0 <= target_height <= 100_000_000_000 and suits_planet(observer, observer.eye_height) and suits_planet(observer, target_height))
+  claim succeeds
+    == (can_observe(grid, observer)
+      and 0 <= target_height <= 100_000_000_000
+      and suits_planet(observer, observer.eye_height)
+      and suits_planet(observer, target_height))
   claim if succeeds {
     is_sight_at(result, Scene.new(grid, observer), target, target_height)
   }
 
   scene = Scene.new(grid, observer)
   height = sights.TargetHeight.of(target_height) else fail :target_height_out_of_range
+  scene.check_eye_height()
+  if scene.is_too_high(height) { fail :target_too_high_for_planet }
   sights.look_at(scene, target, height)
 }
 
@@ -90,13 +100,17 @@ pub fn sight(grid: Grid, observer: Observer, target: Cell, target_height: Int = 
 pub fn horizon(grid: Grid, observer: Observer, bearing_degrees: F64) -> Horizon fails ViewError {
   claim terminates
   claim never panics except [heading_of]
-  claim succeeds == (can_observe(grid, observer) and bearing_degrees.is_finite() and suits_planet(observer, observer.eye_height))
+  claim succeeds
+    == (can_observe(grid, observer)
+      and bearing_degrees.is_finite()
+      and suits_planet(observer, observer.eye_height))
   claim if succeeds {
     is_horizon(result, Scene.new(grid, observer), bearing_degrees)
   }
 
   scene = Scene.new(grid, observer)
   if not bearing_degrees.is_finite() { fail :bearing_not_finite }
+  scene.check_eye_height()
   horizons.look_toward(scene, bearing_degrees)
 }
 
@@ -108,10 +122,16 @@ pub fn link(grid: Grid, observer: Observer, target: Cell, radio: Radio) -> Link
 
   // `big` recurses, to a depth that depends on the size of a number. Ours are under 500 bits.
   claim never panics except ["deep recursion"]
-  claim succeeds == (can_observe(grid, observer) and is_allowed(radio) and suits_planet(observer, observer.eye_height) and suits_planet(observer, radio.mast_height))
+  claim succeeds
+    == (can_observe(grid, observer)
+      and is_allowed(radio)
+      and suits_planet(observer, observer.eye_height)
+      and suits_planet(observer, radio.mast_height))
   claim if succeeds { is_link_to(result, Scene.new(grid, observer), target, radio) }
 
   scene = Scene.new(grid, observer)
   radios.check(radio)
+  scene.check_eye_height()
+  if scene.is_too_high(radio.mast_height) { fail RadioError.mast_too_high_for_planet }
   links.plan(scene, target, radio)
 }

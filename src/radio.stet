@@ -6,7 +6,7 @@ import ./fresnel {
   zone_power,
 }
 import ./ray { Axis, AxisStep, Ray }
-import ./scene { Scene }
+import ./scene { Scene, planet_limit_text }
 
 const max_mast_height = 100_000_000_000
 const max_wavelength = 1_000_000_000_000
@@ -24,6 +24,7 @@ pub type RadioError =
   | mast_height_out_of_range
   | wavelength_out_of_range
   | zone_percentage_out_of_range
+  | mast_too_high_for_planet
 
 pub RadioError is Shown {
   fn text(self) -> Text {
@@ -31,6 +32,7 @@ pub RadioError is Shown {
       :mast_height_out_of_range => "the mast's height must be from 0 to {max_mast_height}"
       :wavelength_out_of_range => "the wavelength must be from 0 to {max_wavelength} millionths"
       :zone_percentage_out_of_range => "the percentage of the zone must be from 0 to 100"
+      :mast_too_high_for_planet => "the mast's height {planet_limit_text}"
     }
   }
 }

@@ -12,7 +12,8 @@ pub const max_radius = 100_000_000_000
 pub const max_bearings = 1_000_000
 
 // The eye is `eye_height` above the ground at the center of `viewpoint`. Lengths are in the same
-// unit as the grid's heights. With no `planet_radius`, the world is flat.
+// unit as the grid's heights. With no `planet_radius`, the world is flat. With one, an eye, a target
+// or a mast may be at most a tenth of it high.
 pub data Observer { viewpoint: Cell, eye_height: Int, planet_radius: Int? = none }
 
 pub type ViewError =
@@ -24,6 +25,8 @@ pub type ViewError =
   | bearing_not_finite
   | bearing_count_out_of_range
   | target_height_out_of_range
+  | eye_too_high_for_planet
+  | target_too_high_for_planet
 
 pub ViewError is Shown {
   fn text(self) -> Text {
@@ -36,9 +39,14 @@ pub ViewError is Shown {
       :bearing_not_finite => "a bearing must be a finite number"
       :bearing_count_out_of_range => "the number of bearings must be from 0 to {max_bearings}"
       :target_height_out_of_range => "the target height must be from 0 to {max_target_height}"
+      :eye_too_high_for_planet => "the eye height {planet_limit_text}"
+      :target_too_high_for_planet => "the target height {planet_limit_text}"
     }
   }
 }
+
+pub const planet_limit_text: Str =
+  "must be at most a tenth of the planet's radius, or the formula for curvature would see too far"
 
 // A number of cells from the viewpoint.
 pub type Offset = Int where -max_side <= it <= max_side
@@ -102,6 +110,19 @@ fn fits_on_planet(grid: Grid, radius: Int) -> Bool {
   width = (grid.columns - 1) * grid.spacing.east_west
   depth = (grid.rows - 1) * grid.spacing.north_south
   max(width, depth) <= 7 * i128(radius)
+}
+
+// The formula for curvature makes the planet a paraboloid, which has no far side. From a tenth of
+// the radius up, it already sees about 4% farther than a sphere allows.
+pub fn Scene.is_too_high(self, height: Int) -> Bool {
+  claim result != suits_planet(@observer, height)
+
+  @observer.planet_radius is some(radius) and height > radius / 10
+}
+
+// This isn't part of `Scene.new`, since a call's other arguments are checked in between.
+pub fn Scene.check_eye_height(self) fails ViewError {
+  if @is_too_high(@observer.eye_height) { fail :eye_too_high_for_planet }
 }
 
 pub fn Scene.cell_at(self, east: Offset, south: Offset) -> Cell {

@@ -31,8 +31,18 @@ pub fn later_neighbors(at: Cell) -> List<Cell> {
   [(1, 0), (-1, 1), (0, 1), (1, 1)].map(((east, south)) => cell(at.column + east, at.row + south))
 }
 
-// A low relief makes many ties, and a small planet curves enough to matter on a small grid.
-pub fn random_world(seed: u32, max_side: Int) -> (Grid, Observer) {
+// Makes the planet larger, if it's too small for the eye or for something of this height.
+pub fn on_planet_for(observer: Observer, height: Int) -> Observer {
+  least_radius = 10 * max(observer.eye_height, height)
+  Observer {
+    ..observer,
+    planet_radius: observer.planet_radius.map(radius => max(radius, least_radius)),
+  }
+}
+
+// A low relief makes many ties, and a small planet curves enough to matter on a small grid. The
+// planet allows a target or a mast as high as `tallest`.
+pub fn random_world(seed: u32, max_side: Int, tallest: Int = 0) -> (Grid, Observer) {
   var rng = random.new(seed)
   columns = 1 + rng.below(max_side)
   rows = 1 + rng.below(max_side)
@@ -52,5 +62,6 @@ pub fn random_world(seed: u32, max_side: Int) -> (Grid, Observer) {
   spacing = Spacing { east_west: 1 + rng.below(3), north_south: 1 + rng.below(3) }
   eye_height = [0, 1, 4, 2 * relief][rng.below(4)]
   planet_radius: Int? = if rng.chance(0.5) { max_side + rng.below(20 * max_side) } else { none }
-  (Grid.new(columns, heights, spacing), Observer { viewpoint, eye_height, planet_radius })
+  observer = Observer { viewpoint, eye_height, planet_radius }
+  (Grid.new(columns, heights, spacing), on_planet_for(observer, tallest))
 }

@@ -6,7 +6,7 @@ import random
 import viewshed {
   Cell, Clearance, Grid, Link, Observer, Pinch, Radio, Spacing, Verdict, link, sight,
 }
-import ./lands { cells_of, random_world }
+import ./lands { cells_of, on_planet_for, random_world }
 import ./model { Point, is_known, points_between }
 
 data Trial { grid: Grid, observer: Observer, target: Cell, radio: Radio }
@@ -90,10 +90,13 @@ fn Trial.runs_along(self, point: Point) -> Bool {
   })
 }
 
+fn Trial.points(self) -> List<Point> {
+  points_between(@grid, @observer.viewpoint, @target).filter(point => not @runs_along(point))
+}
+
 fn Trial.model(self) -> Link {
   if @grid.height(@target) is none { return Link { verdict: :unknown, clearance: none } }
-  points =
-    points_between(@grid, @observer.viewpoint, @target).filter(point => not @runs_along(point))
+  points = @points()
   known = points.filter(point => is_known(@grid, point))
   crosses_gap = known.size < points.size
   verdict: Verdict = if known.any(point => @room(point) < 0) {
@@ -126,7 +129,7 @@ fn random_trials(seed: u32) -> List<Trial> {
       zone_percentage: [0, 60, 100, rng.below(101)][rng.below(4)],
     }
 
-    Trial { grid, observer, target, radio }
+    Trial { grid, observer: on_planet_for(observer, radio.mast_height), target, radio }
   })
 }
 
@@ -146,9 +149,10 @@ fn huge_trials(seed: u32) -> List<Trial> {
   cells_of(grid).map(target => {
     radius = 1_000_000_000 + up_to(edit rng, 99_000_000_000)
     planet_radius: Int? = if rng.chance(0.5) { radius } else { none }
-    observer = Observer { viewpoint, eye_height: up_to(edit rng, 100_000_000_000), planet_radius }
+    highest = if planet_radius is none { 100_000_000_000 } else { radius / 10 }
+    observer = Observer { viewpoint, eye_height: up_to(edit rng, highest), planet_radius }
     radio = Radio {
-      mast_height: up_to(edit rng, 100_000_000_000),
+      mast_height: up_to(edit rng, highest),
       wavelength_millionths: up_to(edit rng, 1_000_000_000_000),
       zone_percentage: up_to(edit rng, 100),
     }
@@ -179,7 +183,16 @@ test "a link is the same from either end" (seed: u32) {
   }
 }
 
-fn is_enough(trial: Trial) -> Bool { trial.run().verdict is :clear | :unknown }
+// A least height may be too high for the planet. The link is then refused, and the model judges it.
+fn is_enough(trial: Trial) -> Bool {
+  if trial.observer.planet_radius is some(radius)
+      and 10 * max(trial.observer.eye_height, trial.radio.mast_height) > radius {
+    expect trial.run() fails :eye_too_high_for_planet | :mast_too_high_for_planet
+    return trial.points().all(point => not is_known(trial.grid, point) or trial.has_room(point))
+  }
+
+  trial.run().verdict is :clear | :unknown
+}
 
 test "a least height is enough, as is any more, and one unit less isn't" (seed: u32, more: u8) {
   for trial in random_trials(seed) {

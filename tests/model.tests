@@ -61,8 +61,8 @@ fn blocks(grid: Grid, observer: Observer, target: Cell, lift: Int, point: Point)
 }
 
 test "every sight line agrees with the model" (seed: u32) {
-  (grid, observer) = random_world(seed, 8)
   target_height = each(0, 1, 4, 700)
+  (grid, observer) = random_world(seed, 8, target_height)
   for target in cells_of(grid) {
     found = sight(grid, observer, target, target_height)
     points = points_between(grid, observer.viewpoint, target)

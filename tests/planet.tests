@@ -1,7 +1,7 @@
 // The formula for curvature would see through the planet from a great height, so that's refused.
 
 import random
-import viewshed { Grid, Observer, Radio, horizon, link, sight, view }
+import viewshed { Grid, Observer, Radio, RadioError, ViewError, horizon, link, sight, view }
 import ./lands { at_corner, cell, hidden, land }
 
 // This goes halfway around the Earth.
@@ -39,18 +39,56 @@ test "a flat world is all visible from the greatest height" {
 test "an eye that's over a tenth of the radius up is refused" {
   (grid, observer) = (long_sea(), on_earth(each(637_101, 35_786_000)))
   target = cell(each(0, 2000, 5000), 0)
-  expect view(grid, observer) fails _
-  expect sight(grid, observer, target) fails _
-  expect horizon(grid, observer, 90.0) fails _
-  expect link(grid, observer, target, mast(0)) fails _
+  expect view(grid, observer) fails :eye_too_high_for_planet
+  expect sight(grid, observer, target) fails :eye_too_high_for_planet
+  expect horizon(grid, observer, 90.0) fails :eye_too_high_for_planet
+  expect link(grid, observer, target, mast(0)) fails :eye_too_high_for_planet
 }
 
 test "a target or a mast that tall is refused, whichever cell is asked about" {
   (grid, height) = (long_sea(), each(637_101, 35_786_000))
   target = cell(each(0, 2000, 5000), 0)
-  expect view(grid, on_earth(0), target_height: height) fails _
-  expect sight(grid, on_earth(0), target, height) fails _
-  expect link(grid, on_earth(0), target, mast(height)) fails _
+  expect view(grid, on_earth(0), target_height: height) fails :target_too_high_for_planet
+  expect sight(grid, on_earth(0), target, height) fails :target_too_high_for_planet
+  expect link(grid, on_earth(0), target, mast(height)) fails :mast_too_high_for_planet
+}
+
+test "a tenth of the radius isn't rounded up" {
+  observer = Observer { ..at_corner(1), planet_radius: 19 }
+  expect sight(land([[0]]), observer, cell(0, 0), 1) == :visible
+  expect sight(land([[0]]), observer, cell(0, 0), 2) fails :target_too_high_for_planet
+}
+
+test "if both ends are too high, the error is about the eye" {
+  (grid, observer, target) = (long_sea(), on_earth(637_101), cell(each(285, 5000), 0))
+  expect view(grid, observer, target_height: 637_101) fails :eye_too_high_for_planet
+  expect sight(grid, observer, target, 637_101) fails :eye_too_high_for_planet
+  expect link(grid, observer, target, mast(637_101)) fails :eye_too_high_for_planet
+}
+
+test "every other error comes before a height that's too high for the planet" {
+  (grid, observer, target) = (long_sea(), on_earth(637_101), cell(1, 0))
+  bad = each(-1, 100_000_000_001)
+  expect view(grid, on_earth(bad)) fails :eye_height_out_of_range
+  expect view(grid, observer, bearing_count: bad) fails :bearing_count_out_of_range
+  expect view(grid, observer, target_height: bad) fails :target_height_out_of_range
+  expect sight(grid, observer, target, bad) fails :target_height_out_of_range
+  expect horizon(grid, observer, F64.infinity()) fails :bearing_not_finite
+  expect link(grid, observer, target, mast(bad)) fails :mast_height_out_of_range
+  bad_wavelength = Radio { ..mast(637_101), wavelength_millionths: -1 }
+  expect link(grid, observer, target, bad_wavelength) fails :wavelength_out_of_range
+  bad_percentage = Radio { ..mast(637_101), zone_percentage: bad }
+  expect link(grid, observer, target, bad_percentage) fails :zone_percentage_out_of_range
+  on_pebble = Observer { ..at_corner(2), planet_radius: 1 }
+  expect view(land([[0, 0, 0]], 30), on_pebble) fails :grid_larger_than_planet
+}
+
+test "the error says which height it is, and why" {
+  why =
+    "must be at most a tenth of the planet's radius, or the formula for curvature would see too far"
+  expect "{ViewError.eye_too_high_for_planet}" == "the eye height {why}"
+  expect "{ViewError.target_too_high_for_planet}" == "the target height {why}"
+  expect "{RadioError.mast_too_high_for_planet}" == "the mast's height {why}"
 }
 
 // How far it is along a real sphere to the horizon.

@@ -1,5 +1,5 @@
 import viewshed { Cell, Grid, Observer, Obstruction, Sight, Spacing, sight }
-import ./lands { at_corner, cell, cells_of, hidden, land, random_world }
+import ./lands { at_corner, cell, cells_of, hidden, land, on_planet_for, random_world }
 
 test "level ground is visible even from an eye on the ground" {
   grid = land([[7, 7, 7, 7], [7, 7, 7, 7], [7, 7, 7, 7]])
@@ -86,7 +86,8 @@ test "the radii are the Earth's mean radius, and 7/6 and 4/3 of it" {
 }
 
 test "raising the eye never hides a visible cell" (seed: u32, lift: u8) {
-  (grid, observer) = random_world(seed, 9)
+  (grid, drawn) = random_world(seed, 9)
+  observer = on_planet_for(drawn, drawn.eye_height + lift)
   higher = Observer { ..observer, eye_height: observer.eye_height + lift }
   for target in cells_of(grid) {
     if sight(grid, observer, target) == :visible { expect sight(grid, higher, target) == :visible }
@@ -105,7 +106,7 @@ test "a target is seen as its cell would be, if that alone were so much higher" 
   seed: u32,
   target_height: u8,
 ) {
-  (grid, observer) = random_world(seed, 9)
+  (grid, observer) = random_world(seed, 9, target_height)
   for target in cells_of(grid) {
     expect sight(grid, observer, target, target_height)
       == sight(raised(grid, target, target_height), observer, target)

@@ -10,8 +10,8 @@ test "a view agrees with each sight line" (seed: u32) {
 }
 
 test "a view of targets agrees with each sight line, and keeps its skyline" (seed: u32) {
-  (grid, observer) = random_world(seed, 24)
   target_height = each(1, 4, 700)
+  (grid, observer) = random_world(seed, 24, target_height)
   seen = view(grid, observer, bearing_count: 8, target_height: target_height)
   expect seen.sights == cells_of(grid).map(target => sight(grid, observer, target, target_height))
   expect seen.skyline == view(grid, observer, bearing_count: 8).skyline
@@ -22,7 +22,7 @@ test "a taller target is never hidden where a shorter one was visible" (
   short: u8,
   lift: u8,
 ) {
-  (grid, observer) = random_world(seed, 16)
+  (grid, observer) = random_world(seed, 16, Int(short) + lift)
   before = view(grid, observer, bearing_count: 0, target_height: short)
   after = view(grid, observer, bearing_count: 0, target_height: Int(short) + lift)
   for target in cells_of(grid) {
@@ -99,12 +99,10 @@ test "a view agrees with each sight line at the limits of every length" {
   (low, high) = (i32.min_value(), i32.max_value())
   grid =
     land([[low, high, low, high], [high, low, none, low], [low, high, high, low]], 1_000_000_000)
-  observer = Observer {
-    ..at_corner(each(0, 100_000_000_000)),
-    planet_radius: each(500_000_000, 100_000_000_000),
-  }
-
-  target_height = each(0, 100_000_000_000)
+  planet_radius = each(some(500_000_000), some(100_000_000_000), none)
+  highest = planet_radius.map(radius => radius / 10) else 100_000_000_000
+  observer = Observer { ..at_corner(each(0, highest)), planet_radius }
+  target_height = each(0, highest)
   expect view(grid, observer, target_height: target_height).sights
     == cells_of(grid).map(target => sight(grid, observer, target, target_height))
 }
