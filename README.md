@@ -109,6 +109,16 @@ tested only where the link crosses other joins. That's at each cell's center on 
 diagonal, at the middle of each square too, where only the other diagonal's height counts. So a link
 with no masts between the peaks of `[[9, 0], [0, 9]]` has 9 units of room, though it lies on their join.
 
+**On a coarse grid, a link can be `clear` and still lack room between two crossings,** since the grid
+can't say what lies there. Over ground that runs straight from each crossing or end to the next, a
+clear link lacks at most
+
+    percentage / 100 × √(wavelength × a cell's longer side) / 2
+
+so raising both ends by that much is enough. Between two level neighbors 2 km apart, a 2.4 GHz link
+with both ends 1 m up is clear, and lacks 3.7 m midway. The limit there is 4.74 m. With curvature,
+"straight" means after the cells have been lowered, so the planet's bulge between two crossings is extra.
+
 The wavelength is the speed of light over the frequency, and is given in millionths of the grid's
 unit. For a grid in meters, that's **299,792,458 / the frequency in megahertz**, or 124,914 at 2.4 GHz.
 Round up to be on the safe side. For a grid in centimeters, it's 100 times as much.
@@ -264,6 +274,7 @@ every bearing, and would be a panic.
 - That missing data usually doesn't make a view much slower. test/gaps.stet times seven kinds of gap
   on three shapes of grid. "Speed" gives the exceptions.
 - That a link across 1,000 cells takes under a twentieth of a second, which test/links.stet times.
+- The limit on the room that a clear link lacks between crossings. Tests draw it on random land.
 - The three radii of the Earth, against the textbook ranges at sea.
 - That the definitions themselves are right. Tests compare sight lines, ridges, crests and links with
   separate slow models on random land, and with the textbook distance and dip of the sea's horizon.

@@ -12,8 +12,8 @@ pub const max_radius = 100_000_000_000
 pub const max_bearings = 1_000_000
 
 // The eye is `eye_height` above the ground at the center of `viewpoint`. Lengths are in the same
-// unit as the grid's heights. With no `planet_radius`, the world is flat. With one, an eye, a target
-// or a mast may be at most a tenth of it high.
+// unit as the grid's heights. With no `planet_radius`, the world is flat. With one, an eye, a
+// target or a mast may be at most a tenth of it high.
 pub data Observer { viewpoint: Cell, eye_height: Int, planet_radius: Int? = none }
 
 pub type ViewError =

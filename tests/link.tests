@@ -139,6 +139,14 @@ test "a link that crosses no join is clear" {
   expect link_in_short_row(each(0, 1), radio(2, 1_000_000)) == over_no_ground(:clear, false)
 }
 
+// README.md's limit for the coarse grid is 4.74, so 5 more at each end is enough.
+test "a link that's clear on a coarse grid may lack room on a fine one" {
+  expect across(land([[0, 0]], 2000), 1, radio(1, 124_914)) == over_no_ground(:clear, false)
+  (height, verdict, margin) = each((1, Verdict.grazing, -4), (6, Verdict.clear, 1))
+  found = across(land([List.filled(201, 0)], 10), height, radio(height, 124_914))
+  expect found.verdict == verdict and found.clearance?.tightest?.margin == margin
+}
+
 test "a link to a target with no height is unknown, with nothing more" {
   column = each(2, 3, -1, Int.min_value(), Int.max_value())
   expect link_in_short_row(column, radio(2, 1_000_000))

@@ -220,3 +220,33 @@ test "with no mast and no wavelength, a link is a sight line" (seed: u32) {
     }
   }
 }
+
+// The room that's needed where D × t × (1 − t) is `spread`.
+fn Trial.zone(self, spread: F64) -> F64 {
+  F64(@radio.zone_percentage) / 100.0 * (F64(@radio.wavelength_millionths) / 1e6 * spread).sqrt()
+}
+
+test "between crossings, a clear link lacks no more room than README.md says" (seed: u32) {
+  for trial in random_trials(seed) {
+    if trial.run().verdict is not :clear { continue }
+    length = F64(trial.distance_squared(trial.target)).sqrt()
+    limit = trial.zone(F64(max(trial.grid.spacing.east_west, trial.grid.spacing.north_south))) / 2.0
+
+    // Each end and crossing, as its share of the way and the room there.
+    var places: List<(F64, F64)> = [(0.0, F64(trial.observer.eye_height))]
+    for point in trial.points() {
+      room = F64(trial.room(point)) / F64(trial.scale() * point.moves)
+      places.push((F64(point.move) / F64(point.moves), room))
+    }
+
+    places.push((1.0, F64(trial.radio.mast_height)))
+    for at in 1..places.size {
+      ((start, start_room), (end, end_room)) = (places[at - 1], places[at])
+      for part in [0.1, 0.25, 0.5, 0.75, 0.9] {
+        share = start + part * (end - start)
+        room = start_room + part * (end_room - start_room)
+        expect trial.zone(length * share * (1.0 - share)) - room <= limit + 1e-9
+      }
+    }
+  }
+}
