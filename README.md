@@ -80,6 +80,9 @@ For a longer example that draws a map, build the demo: `stet build demo/main.ste
 - **The ground** is a mesh that joins each cell's center to its eight neighbors. A sight line or a
   bearing is tested wherever it crosses a join, and clears ground that it only touches. So a wall one
   cell thick hides what's behind it, even where its cells meet only at their corners.
+- **The level floor of a narrow diagonal valley is hidden,** since the heights can't tell that valley
+  from such a wall. On 9 × 9 cells of height 7 × |row − column|, from 2 above (0, 0), the cell (8, 8)
+  is hidden by 82.
 - **Curvature** lowers each cell by distance² / (2 × radius), which is good for distances that are
   small beside the radius. `optical_earth_radius_meters` and `radio_earth_radius_meters` also allow
   for the air's refraction.

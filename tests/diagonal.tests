@@ -16,6 +16,13 @@ test "two cells that touch at a corner block a line between them, from either si
   expect_sight(grid, opposite, cell(0, 0), hidden(cell(1, 0), 1998))
 }
 
+test "the level floor of a narrow diagonal valley is hidden, as if by such walls" {
+  heights = List.filled_by(81, at => some(i32(7 * (at / 9 - at % 9).abs())))
+  grid = Grid.new(9, heights, Spacing.square(30))
+  expect_sight(grid, at_corner(2), cell(1, 1), hidden(cell(1, 0), 12))
+  expect_sight(grid, at_corner(2), cell(8, 8), hidden(cell(1, 0), 82))
+}
+
 const in_the_middle = Observer { viewpoint: cell(50, 50), eye_height: 170 }
 
 fn cells_from_middle(at: Cell) -> Int { (at.column - 50).abs() + (at.row - 50).abs() }
