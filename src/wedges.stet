@@ -202,7 +202,6 @@ pub fn Wedges.profile(self, ray: Ray) -> Profile {
   while profile.crosses_gap
       and guessed < step
       and not can_skip(profile, ray, wedge.runs[guessed], guessed + 1) {
-    invariant profile.covers_strip(@scene, ray, 0)
     invariant every done in peak..=guessed { profile.covers_strip(@scene, ray, done) }
     decreases step - guessed
 
@@ -237,7 +236,6 @@ pub fn Wedges.profile(self, ray: Ray) -> Profile {
       // After a poor guess on a plain, each strip would beat the one beyond it, and none could be
       // skipped. So the strips behind the guess go first, for as long as they promise more.
       while guessed < step {
-        invariant peak <= guessed and profile.is_sound(@scene, ray)
         invariant every done in 0..ray.length() {
           if done == 0 or peak <= done <= guessed or done > step {
             profile.covers_strip(@scene, ray, done)

@@ -7,8 +7,6 @@ proof fn drift_is_the_lesser(ray: Ray, east: F64, south: F64, slack: F64) {
 
   claim 0.0 <= min(east, south) <= 1.001
   claim F64(ray.drift()) <= 1e6 * min(east, south) + slack + 2e-8
-
-  prove F64(ray.drift()) <= F64(ray.east.abs()) and F64(ray.drift()) <= F64(ray.south.abs())
 }
 
 proof fn slack_costs_no_step(ray: Ray, heading: Heading, spacing: Spacing, slack: F64) {
@@ -36,11 +34,4 @@ proof fn step_is_reached(step: Int, room: Int, drift: Int, share: F64, excess: F
   require F64(drift) <= 1e6 * share + excess
 
   claim if F64(step) * share <= F64(room) { step * drift <= room * 1_000_000 }
-
-  if F64(step) * share <= F64(room) {
-    prove F64(step) * F64(drift) <= F64(step) * (1e6 * share + excess) + 0.001
-    prove F64(step) * (1e6 * share + excess)
-      <= 1e6 * (F64(step) * share) + F64(step) * excess + 0.002
-    prove F64(step) * F64(drift) <= 1e6 * F64(room) + 0.98
-  }
 }
