@@ -1,10 +1,10 @@
 # Notes
 
 ## Open questions about the spec
-- Should a target that clears the known ground be visible across missing data? The ticket says that a
-  hidden cell "comes into view" once the target height reaches its extra height, but rules 1, 3 and 8
-  forbid that where its line crosses a gap. Such a cell becomes unknown. In [0, 2, missing, 0], from
-  the ground at the west end, the last cell is hidden up to a target height of 5, and unknown from 6.
+- Should very high ground be refused too? The limit of a tenth of the radius is on heights above the
+  ground. So an eye on a cell that's itself 35,786,000 high still sees the far side of the Earth.
+- Does the speed that's asked of plains cover one whose highest cells are rare? With heights of 0 and 1,
+  and a 2 in one cell of 50, a view from the ground on a 2 takes up to about four times as long as open sea.
 
 ## Rules that must always hold
 1. A cell is called visible only if all the ground on the way to it is known, and none of it rises
@@ -38,7 +38,6 @@
   even behind a ridge.
 - A line that just touches the ground clears it, so level ground is visible from an eye height of 0.
 - Curvature is accepted up to a grid whose side is seven radii, even where its formula is poor.
-  The limit of a tenth of the radius is on heights above the ground, and not on the ground's own.
 - The skyline is taken on exact, evenly spaced bearings, 360 by default. A peak that falls between
   two of them isn't in it.
 - On Earth, from an eye height of 0 to 3, a view of a plain with evenly mixed heights of 0 to 2 takes

@@ -184,10 +184,11 @@ bench/main.stet on four cores. The larger grid needs about 700 MB.
 
 | Land | 1201 × 1201 | 3601 × 3601 |
 |-|-|-|
-| Hills | 0.8 to 0.9 s | 9 to 10 s |
-| Hills with scattered gaps | 1.1 to 1.6 s | 17 to 23 s |
-| Open sea | 0.8 to 2.9 s | 36 to 37 s |
-| One even slope, where little can be skipped | 5 to 16 s | 170 s |
+| Hills | 0.2 s | 2.3 to 2.4 s |
+| Hills with scattered gaps | 0.3 to 0.4 s | 4 to 5 s |
+| Open sea | 0.2 to 0.7 s | 7 to 8 s |
+| A nearly level plain, from 2 m up | 0.2 to 0.4 s | 3 to 4 s |
+| One even slope, where little can be skipped | 1.2 to 3.8 s | 34 s |
 
 At worst, the time grows with the number of cells times the grid's longer side. Missing data usually
 costs little, except on a very long and narrow grid: 100,000 × 8 cells with a missing border take
@@ -276,8 +277,12 @@ every bearing, and would be a panic.
 - Which error a bad input gets, and the defaults for arguments that are left out.
 - That missing data usually doesn't make a view much slower. test/gaps.stet times seven kinds of gap
   on three shapes of grid. "Speed" gives the exceptions.
+- That on Earth, from an eye height of 0 to 3, a plain with evenly mixed heights of 0 to 2 takes at most
+  three times as long as open sea, which test/plains.stet times.
 - That a link across 1,000 cells takes under a twentieth of a second, which test/links.stet times.
 - The limit on the room that a clear link lacks between crossings. Tests draw it on random land.
+- That a lone peak on any edge of the grid is the horizon on the bearing that's aimed at it.
+- That from any height that's allowed, the range over level ground is at most 4.1% more than a sphere's.
 - The three radii of the Earth, against the textbook ranges at sea.
 - That the definitions themselves are right. Tests compare sight lines, ridges, crests and links with
   separate slow models on random land, and with the textbook distance and dip of the sea's horizon.
