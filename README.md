@@ -91,6 +91,8 @@ For a longer example that draws a map, build the demo: `stet build demo/main.ste
   the formula would see through the planet. So a greater height fails with `eye_too_high_for_planet`,
   `target_too_high_for_planet` or `mast_too_high_for_planet`, whichever cell is asked about. The extra
   heights and least heights that are reported may be above this limit.
+- **Very high ground isn't refused,** since that limit is on heights above the ground. So an eye on a
+  cell that's itself 35,786,000 m high sees the far side of the Earth.
 - **Limits.** Heights are `i32`. A side may have up to 10⁶ cells, spacing may be up to 10⁹, and the
   radius up to 10¹¹. Eye height and target height may be from 0 to 10¹¹. One side of a cell may be up
   to 1,000 times the other. With curvature, a side of the grid may be up to seven radii long. A
@@ -194,6 +196,14 @@ At worst, the time grows with the number of cells times the grid's longer side. 
 costs little, except on a very long and narrow grid: 100,000 × 8 cells with a missing border take
 about 90 s, and 14,400 × 100 with every other row missing about 15 s. A million bearings on the
 smaller grid take about 20 s.
+
+Smooth land stays slow. At 3601 × 3601 on Earth, from 2 above the middle, where open sea took 5 s, a
+valley of height 5 × |row − column| took 32 s, and a cone that falls 2 for each cell took 24 s. In a flat
+world, 100,000 × 3 cells of height 3 × row, with no gaps, took 58 s from 2 above (0, 1).
+
+The speed that's promised for plains doesn't cover one whose highest cells are rare. With heights of 0
+and 1, and a 2 in one cell of 50, a view from the ground on a 2 takes up to about four times as long as
+open sea.
 
 A link across 1,000 cells takes 2 to 6 ms on one core, and one across a million about 6 s.
 
