@@ -41,6 +41,14 @@ test "spacings beyond the limits are refused" {
   expect Grid.new(1, [0], Spacing { east_west: 1, north_south: bad }) fails :spacing_out_of_range
 }
 
+test "a grid's shape is reported before its spacing" {
+  bad = Spacing.square(0)
+  expect Grid.from_rows([], bad) fails :empty
+  expect Grid.from_rows([[1, 2], [3]], bad) fails :uneven_rows
+  expect Grid.new(max_side + 1, List.filled(max_side + 1, none), bad) fails :too_large
+  expect Grid.from_rows([[1, 2], [3, 4]], bad) fails :spacing_out_of_range
+}
+
 test "one side of a cell may be 1,000 times the other, and no more" {
   for (east_west, north_south) in [(1, 1000), (1000, 1), (1_000_000, 1_000_000_000)] {
     expect Grid.new(1, [0], Spacing { east_west, north_south }) succeeds

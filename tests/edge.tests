@@ -41,6 +41,17 @@ test "a peak on the edge is the horizon when the land is turned, too" {
   expect is_far_peak(horizon(grid, Observer { viewpoint, eye_height: 2 }, bearing), peak)
 }
 
+test "a bearing to either side of a summit finds it a little lower" {
+  peak = cell(3600, 1)
+  (bearing, elevation, distance) =
+    each((90.0159, 1.5856, 108_000.00), (90.016, 1.5831, 107_999.87), (90.02, 1.1825, 107_992.32))
+
+  expect horizon(plain_with_peak(3601, 3, peak), at_corner(2), bearing) is :known(crest)
+    and crest.ridge == peak
+    and crest.elevation_degrees.is_near(elevation, 0.0001)
+    and crest.distance.is_near(distance, 0.01)
+}
+
 // The ray may pass a millionth of a cell from the summit for each cell of distance, which takes
 // that share off its height.
 fn expect_horizon_at(peak: Cell, grid: Grid, viewpoint: Cell) {

@@ -1,4 +1,4 @@
-import viewshed { Cell, Grid, Observer, Spacing, horizon, sight }
+import viewshed { Cell, Grid, Observer, Spacing, ViewError, horizon, sight }
 import ./lands { at_corner, cell, cells_of, is_known_at, land, later_neighbors, random_world }
 
 test "bearings run clockwise from north, and wrap around" {
@@ -51,6 +51,21 @@ test "there's no horizon where there's no known ground" {
 test "a bearing has to be a finite number" {
   bearing = each(0.0 / 0.0, F64.infinity())
   expect horizon(land([[0]]), at_corner(0), bearing) fails :bearing_not_finite
+}
+
+test "each fault of the observer is reported in turn, before a bad bearing" {
+  (grid, bearing) = (land([[0, 5, none]], 30), F64.infinity())
+  (column, eye_height, planet_radius, expected) = each(
+    (3, -1, 0, ViewError.viewpoint_outside_grid),
+    (2, -1, 0, ViewError.viewpoint_has_no_height),
+    (0, -1, 0, ViewError.eye_height_out_of_range),
+    (0, 2, 0, ViewError.radius_out_of_range),
+    (0, 2, 8, ViewError.grid_larger_than_planet),
+    (0, 2, 9, ViewError.bearing_not_finite),
+  )
+
+  observer = Observer { viewpoint: cell(column, 0), eye_height, planet_radius }
+  expect horizon(grid, observer, bearing) fails error and error == expected
 }
 
 // A model in floats, which intersects the bearing with each link between neighboring cells. It

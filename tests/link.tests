@@ -1,7 +1,9 @@
 // Radio links whose answers were worked out by hand.
 
-import viewshed { Cell, Clearance, Grid, Link, Observer, Pinch, Radio, Verdict, link }
-import ./lands { at_corner, cell, land }
+import viewshed {
+  Cell, Clearance, Grid, Link, Observer, Pinch, Radio, Spacing, Verdict, link, sight,
+}
+import ./lands { at_corner, cell, hidden, land }
 
 fn radio(mast_height: Int, wavelength_millionths: Int) -> Radio {
   Radio { mast_height, wavelength_millionths }
@@ -65,6 +67,31 @@ test "the link in README.md needs a mast of 39 meters" {
   observer = Observer { ..at_corner(30), planet_radius: viewshed.radio_earth_radius_meters }
   expect link(grid, observer, cell(10, 0), radio(20, 299_792_458.ceil_div(2400)))
     == answer(:grazing, -6, cell(5, 0), (39, 41))
+}
+
+test "a mast comes into sight long before its link is clear" {
+  grid = land([[0, 24, 0, 0, 0, 18, 0, 0, 0, 0, 0]], 1000)
+  (observer, target) = (Observer { ..at_corner(30), planet_radius: 8_494_666 }, cell(10, 0))
+  expect link(grid, observer, target, radio(8, 124_914)).verdict == :blocked
+  expect sight(grid, observer, target, 8) == hidden(cell(5, 0), 1)
+  expect link(grid, observer, target, radio(9, 124_914)).verdict == :grazing
+  expect sight(grid, observer, target, 9) == :visible
+
+  (mast_height, verdict, margin) = each((38, Verdict.grazing, -1), (39, Verdict.clear, 0))
+  found = link(grid, observer, target, radio(mast_height, 124_914))
+  expect found.verdict == verdict
+  expect found.clearance?.tightest == Pinch { margin, place: cell(1, 0) }
+}
+
+test "a link northward over oblong cells goes by their length from north to south" {
+  (east_west, north_south, expected) = each(
+    (300, 400, answer(:grazing, -1, cell(1, 1), (24, 23))),
+    (400, 300, answer(:clear, 0, cell(1, 1), (23, 22))),
+  )
+
+  grid = Grid.from_rows([[0, 0, 0], [0, 20, 0], [0, 0, 0]], Spacing { east_west, north_south })
+  observer = Observer { viewpoint: cell(1, 2), eye_height: 22 }
+  expect link(grid, observer, cell(1, 0), radio(23, 100_000)) == expected
 }
 
 test "a link across a gap is unknown, unless known ground is already in the way" {

@@ -36,6 +36,12 @@ test "a flat world is all visible from the greatest height" {
   expect view(long_sea(), at_corner(100_000_000_000)).sights.all(found => found is :visible)
 }
 
+test "very high ground isn't refused, though it sees through the planet" {
+  var heights: List<i32?> = List.filled(401, 0)
+  heights[0] = 35_786_000
+  expect view(land([heights], 50_000), on_earth(0)).sights == List.filled(401, :visible)
+}
+
 test "an eye that's over a tenth of the radius up is refused" {
   (grid, observer) = (long_sea(), on_earth(each(637_101, 35_786_000)))
   target = cell(each(0, 2000, 5000), 0)

@@ -1,6 +1,6 @@
 import random
 import viewshed { Grid, Observer, Sight, Spacing, horizon, sight, view }
-import ./lands { at_corner, cell, cells_of, land, random_world }
+import ./lands { at_corner, cell, cells_of, hidden, land, random_world }
 
 test "a view agrees with each sight line" (seed: u32) {
   (grid, observer) = random_world(seed, 24)
@@ -42,6 +42,22 @@ test "a view of a nearly level plain on Earth agrees with each sight line" (seed
   observer = Observer { ..at_corner(rng.below(4)), planet_radius: viewshed.earth_radius_meters }
   expect view(grid, observer, bearing_count: 0).sights
     == cells_of(grid).map(target => sight(grid, observer, target))
+}
+
+test "a plain with gaps has the same cells in view however it's searched" {
+  heights = List.filled_by(61 * 61, at => {
+    (x, y) = (at % 61, at / 61)
+    if (3 * x + 5 * y) % 97 == 0 { none } else { some(i32((x * x + 3 * y * y + x * y) % 7 % 3)) }
+  })
+
+  grid = Grid.new(61, heights, Spacing.square(300))
+  observer = Observer { viewpoint: cell(30, 30), eye_height: 2, planet_radius: 6_371_000 }
+  (target_height, counts, extra_height) = each((0, (51, 3632, 38), 6), (2, (522, 3027, 172), 4))
+  seen = view(grid, observer, target_height: target_height)
+  expect seen.sights.count(found => found is :visible) == counts.0
+  expect seen.sights.count(found => found is :hidden(_)) == counts.1
+  expect seen.sights.count(found => found is :unknown) == counts.2
+  expect seen.at(cell(60, 41)) == hidden(cell(41, 34), extra_height)
 }
 
 test "a view of a long grid agrees with each sight line" (seed: u32) {
