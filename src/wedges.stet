@@ -85,6 +85,12 @@ data Wedge {
   peaks: List<Step>,
 }
 
+fn Wedge.run_ending_at(self, step: Step) -> Run {
+  proved require 1 <= step <= @runs.size
+
+  @runs[step - 1]
+}
+
 pub type Wedges { pub readonly scene: Scene, per_frame: Step, wedges: List<Wedge> }
   claim @per_frame >= 1 and @wedges.size == 8 * @per_frame
   claim every at, wedge in @wedges {
@@ -179,6 +185,8 @@ fn Sector.border_length(self, index: Step) -> Int {
   (@count - index) * @stretch + index
 }
 
+// Starts with a guess at the steepest strip, since a good one lets more runs be skipped. Then it
+// works inward from the ray's far end.
 pub fn Wedges.profile(self, ray: Ray) -> Profile {
   proved require @scene.grid.has(@scene.cell_at(ray.east, ray.south))
 
@@ -187,87 +195,128 @@ pub fn Wedges.profile(self, ray: Ray) -> Profile {
 
   if ray.length() <= 1 { return ray.profile(@scene) }
   sector = Sector.around(@scene.grid, ray, @per_frame)
-  wedge = @wedges[sector.number()]
-  prove wedge.bounds(@scene, sector)
-  var profile = Profile {}, step = ray.length() - 1
-  profile.add_strip(@scene, ray, 0)
+  var search = Search.from_guess(@scene, ray, sector, @wedges[sector.number()])
 
-  // Starting with a good guess lets more runs be skipped.
-  peak = wedge.peaks[step - 1]
-  profile.add_strip(@scene, ray, peak)
+  // Where ground is missing, the guess may have found nothing, so any strip may do better.
+  if search.profile.crosses_gap { search.extend_guess(above: lowest_level) }
+  while search.farthest >= 1 {
+    decreases search.farthest
 
-  // Where ground is missing, the guess may have found nothing, so the strips behind it are tried
-  // too.
-  var guessed = peak
-  while profile.crosses_gap
-      and guessed < step
-      and not can_skip(profile, ray, wedge.runs[guessed], guessed + 1) {
-    invariant every done in peak..=guessed { profile.covers_strip(@scene, ray, done) }
-    decreases step - guessed
+    run = search.wedge.run_ending_at(search.farthest)
+    if search.skip(run) { continue }
+    search.add_farthest()
 
-    guessed += 1
-    profile.add_strip(@scene, ray, guessed)
+    // After a poor guess on a plain, each strip would beat the one beyond it, and none could be
+    // skipped. So the strips behind the guess go first, for as long as they promise more.
+    search.extend_guess(above: run.ceiling)
   }
 
-  while step >= 1 {
-    // The profile never loses what it has found, and accounts for all the strips beyond this one.
-    invariant 0 <= step < ray.length() and profile.is_sound(@scene, ray)
-    invariant every done in 0..ray.length() {
-      if done == 0 or peak <= done <= guessed or done > step {
-        profile.covers_strip(@scene, ray, done)
-      }
-    }
+  proof strips_make_the_whole(search.profile, @scene, ray)
+  search.profile
+}
 
-    decreases step
-
-    run = wedge.runs[step - 1]
-    if can_skip(profile, ray, run, step) {
-      prove every skipped in run.start..=step { profile.covers_strip(@scene, ray, skipped) } by {
-        skipping_is_safe(@scene, sector, profile, ray, run, step, skipped)
-      }
-
-      step = run.start - 1
-    } else if peak <= step <= guessed {
-      step = peak - 1
-    } else {
-      profile.add_strip(@scene, ray, step)
-      step -= 1
-
-      // After a poor guess on a plain, each strip would beat the one beyond it, and none could be
-      // skipped. So the strips behind the guess go first, for as long as they promise more.
-      while guessed < step {
-        invariant every done in 0..ray.length() {
-          if done == 0 or peak <= done <= guessed or done > step {
-            profile.covers_strip(@scene, ray, done)
-          }
-        }
-
-        decreases step - guessed
-
-        next = wedge.runs[guessed]
-        if can_skip(profile, ray, next, guessed + 1) {
-          guessed += 1
-          proof skipping_is_safe(@scene, sector, profile, ray, next, guessed, guessed)
-
-          // The rest may be low too, and the outer loop skips whole runs of those at once.
-          break
-        }
-
-        if next.ceiling <= run.ceiling { break }
-        guessed += 1
-        profile.add_strip(@scene, ray, guessed)
-      }
+// A profile that's partly found. It accounts for the strips that are marked #. The guess grows away
+// from the viewpoint, and the farthest strip that's left moves toward it.
+//
+//                        guess_start   guess_end     farthest
+//                                  v   v             v
+//   viewpoint  # . . . . . . . . . # # # . . . . . . . # # # #  the ray's end
+type Search {
+  scene: read Scene,
+  ray: Ray,
+  sector: ProofOnly<Sector>,
+  wedge: read Wedge,
+  profile: Profile,
+  guess_start: Step,
+  guess_end: Step,
+  farthest: Step,
+}
+  claim @scene.grid.has(@scene.cell_at(@ray.east, @ray.south))
+  claim @sector.has(@ray) and @wedge.bounds(@scene, @sector)
+  claim @guess_start >= 1 and @farthest < @ray.length() and @profile.is_sound(@scene, @ray)
+  claim every strip in 0..@ray.length() {
+    if strip == 0 or @guess_start <= strip <= @guess_end or strip > @farthest {
+      @profile.covers_strip(@scene, @ray, strip)
     }
   }
 
-  proof strips_make_the_whole(profile, @scene, ray)
-  profile
+inline fn Search.from_guess(scene: Scene, ray: Ray, sector: Sector, wedge: Wedge) -> Search {
+  proved require scene.grid.has(scene.cell_at(ray.east, ray.south)), ray.length() >= 2
+  proved require sector.has(ray), wedge.bounds(scene, sector)
+
+  farthest = ray.length() - 1
+  guess = wedge.peaks[farthest - 1]
+
+  // No run takes in the first strip.
+  var profile = Profile {}
+  profile.add_strip(scene, ray, 0)
+  profile.add_strip(scene, ray, guess)
+  Search {
+    scene,
+    ray,
+    sector: proof_only(sector),
+    wedge,
+    profile,
+    guess_start: guess,
+    guess_end: guess,
+    farthest,
+  }
+}
+
+// Adds the strips just behind the guess to it, while their runs' ceilings are higher than `above`.
+inline fn Search.extend_guess(edit self, above: Level) {
+  while @guess_end < @farthest {
+    decreases @farthest - @guess_end
+
+    next = @guess_end + 1
+    run = @wedge.run_ending_at(next)
+    if can_skip(@profile, @ray, run, next) {
+      proof skipping_is_safe(@scene, @sector, @profile, @ray, run, next, next)
+      @guess_end = next
+
+      // The rest may be low too, and `skip` passes whole runs of those at once.
+      return
+    }
+
+    if run.ceiling <= above { return }
+    @profile.add_strip(@scene, @ray, next)
+    @guess_end = next
+  }
+}
+
+// Passes the run that ends with the farthest strip, or else the guess, if there's nothing to find
+// there. Returns whether it did.
+inline fn Search.skip(edit self, run: Run) -> Bool {
+  proved require run.bounds(@scene, @sector, @farthest)
+
+  if can_skip(@profile, @ray, run, @farthest) {
+    prove every strip in run.start..=@farthest { @profile.covers_strip(@scene, @ray, strip) } by {
+      skipping_is_safe(@scene, @sector, @profile, @ray, run, @farthest, strip)
+    }
+
+    @farthest = run.start - 1
+  } else if @guess_start <= @farthest <= @guess_end {
+    @farthest = @guess_start - 1
+  } else {
+    return false
+  }
+
+  true
+}
+
+inline fn Search.add_farthest(edit self) {
+  proved require @farthest >= 1
+
+  @profile.add_strip(@scene, @ray, @farthest)
+  @farthest -= 1
 }
 
 // Whether nothing in the run that ends with the strip at `step` could change the profile.
 fn can_skip(profile: Profile, ray: Ray, run: Run, step: Step) -> Bool {
   if run.has_gap and not profile.crosses_gap { return false }
   steepest = profile.steepest else return false
-  lead = run.ceiling * (ray.length() * steepest.step) - steepest.rise
+
+  // An unsigned factor makes this wide product quicker.
+  lead = run.ceiling * u64(ray.length() * steepest.step) - steepest.rise
   lead < 0 or (lead == 0 and (step + 1) * ray.span(steepest.axis) <= steepest.step * ray.length())
 }
