@@ -2,6 +2,7 @@
 
 part src/proofs/links, src/proofs/ridges, src/proofs/walls
 
+import ./src/checks { can_link }
 import ./src/fresnel {
   fourth_grows, has_room, has_room_at, length_squared, looks_back, reversed, room_at,
   room_from_other_end, zone_power,
@@ -12,16 +13,10 @@ import ./src/geometry {
   side_crossed, stays_over_grid, steps, twice_meeting, unit,
 }
 import ./src/link { is_clearance, verdict_along }
-import ./src/radio { is_allowed }
 import ./src/ray { Axis, Ray }
-import ./src/scene { Scene, can_observe, suits_planet }
+import ./src/scene { Scene, allows_height, can_observe }
 import ./src/sight { Obstruction, Sight, is_obstruction, is_sight_along, ray_to }
 import ./viewshed { Cell, Clearance, Grid, Link, Observer, Radio }
-
-// Whether the planet allows both the eye, and a target or a mast of this height.
-spec fn ends_suit_planet(observer: Observer, height: Int) -> Bool {
-  suits_planet(observer, observer.eye_height) and suits_planet(observer, height)
-}
 
 // The ridge is the same too, although `view` meets the ground in another order and skips most of
 // it.
@@ -172,8 +167,7 @@ pub proof fn raising_the_target_hides_nothing(
   bearings_before: Int,
   bearings_after: Int,
 ) {
-  require can_observe(grid, observer), 0 <= short <= tall <= 100_000_000_000
-  require ends_suit_planet(observer, tall)
+  require can_observe(grid, observer), 0 <= short <= tall, allows_height(observer, tall)
 
   claim if viewshed.sight(grid, observer, cell, short) is :visible {
     viewshed.sight(grid, observer, cell, tall) is :visible
@@ -198,8 +192,7 @@ pub proof fn target_uses_up_the_extra_height(
   cell: Cell,
   target_height: Int,
 ) {
-  require can_observe(grid, observer), 0 <= target_height <= 100_000_000_000
-  require ends_suit_planet(observer, target_height)
+  require can_observe(grid, observer), allows_height(observer, target_height)
 
   spec bare = viewshed.sight(grid, observer, cell)
   spec standing = viewshed.sight(grid, observer, cell, target_height)
@@ -411,8 +404,7 @@ pub proof fn link_is_the_same_from_either_end(
   spec opposite = Observer { ..observer, viewpoint: target, eye_height: radio.mast_height }
   spec swapped = Radio { ..radio, mast_height: observer.eye_height }
 
-  require can_observe(grid, observer), is_allowed(radio), grid.height(target) is not none
-  require ends_suit_planet(observer, radio.mast_height)
+  require can_link(grid, observer, radio), grid.height(target) is not none
 
   claim is_swap_of(
     viewshed.link(grid, observer, target, radio),
@@ -469,8 +461,7 @@ pub proof fn least_heights_are_exact(
   spec new_mast = Radio { ..radio, mast_height: height }
   spec new_eye = Observer { ..observer, eye_height: height }
 
-  require can_observe(grid, observer), is_allowed(radio), 0 <= height <= 100_000_000_000
-  require ends_suit_planet(observer, radio.mast_height), suits_planet(observer, height)
+  require can_link(grid, observer, radio), allows_height(observer, height)
 
   claim if viewshed.link(grid, observer, target, radio).clearance is some(clearance) {
     (viewshed.link(grid, observer, target, new_mast).verdict is :clear | :unknown)
@@ -498,8 +489,7 @@ pub proof fn link_of_light_is_a_sight_line(
   target: Cell,
   radio: Radio,
 ) {
-  require can_observe(grid, observer), is_allowed(radio)
-  require ends_suit_planet(observer, radio.mast_height)
+  require can_link(grid, observer, radio)
   require radio.mast_height == 0, radio.wavelength_millionths == 0
 
   claim is_like_sight(
@@ -535,8 +525,7 @@ pub proof fn clear_link_has_its_mast_in_sight(
   target: Cell,
   radio: Radio,
 ) {
-  require can_observe(grid, observer), is_allowed(radio)
-  require ends_suit_planet(observer, radio.mast_height)
+  require can_link(grid, observer, radio)
 
   claim if viewshed.link(grid, observer, target, radio).verdict is :clear {
     match viewshed.sight(grid, observer, target) {

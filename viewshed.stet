@@ -5,11 +5,12 @@ pub module
 must only panic explicitly
 
 import ./src/bearing { heading_of }
+import ./src/checks { can_link, check_horizon, check_link, check_sight, check_view }
 import ./src/grid as grids
 import ./src/horizon as horizons { is_horizon }
 import ./src/link as links { is_link_to }
-import ./src/radio as radios { is_allowed }
-import ./src/scene as scenes { Scene, can_observe, suits_planet }
+import ./src/radio as radios
+import ./src/scene as scenes { Scene, allows_height, can_observe }
 import ./src/sight as sights { is_sight_at }
 import ./src/view as views
 
@@ -20,7 +21,7 @@ pub type Grid = grids.Grid
 pub type GridError = grids.GridError
 pub type Spacing = grids.Spacing
 pub type Observer = scenes.Observer
-pub type ViewError = scenes.ViewError
+pub type ViewError = checks.ViewError
 pub type Obstruction = sights.Obstruction
 pub type Sight = sights.Sight
 pub type Crest = horizons.Crest
@@ -28,7 +29,7 @@ pub type Horizon = horizons.Horizon
 pub type SkylinePoint = views.SkylinePoint
 pub type View = views.View
 pub type Radio = radios.Radio
-pub type RadioError = radios.RadioError
+pub type RadioError = checks.RadioError
 pub type Verdict = links.Verdict
 pub type Pinch = links.Pinch
 pub type Clearance = links.Clearance
@@ -51,9 +52,7 @@ pub fn view(
   claim succeeds
     == (can_observe(grid, observer)
       and 0 <= bearing_count <= 1_000_000
-      and 0 <= target_height <= 100_000_000_000
-      and suits_planet(observer, observer.eye_height)
-      and suits_planet(observer, target_height))
+      and allows_height(observer, target_height))
   claim if succeeds { result.is_laid_out_like(grid) }
   claim if succeeds {
     every cell: Cell {
@@ -66,12 +65,8 @@ pub fn view(
       and views.is_skyline(result.skyline, Scene.new(grid, observer))
   }
 
-  scene = Scene.new(grid, observer)
-  count = views.BearingCount.of(bearing_count) else fail :bearing_count_out_of_range
-  height = sights.TargetHeight.of(target_height) else fail :target_height_out_of_range
-  scene.check_eye_height()
-  if scene.is_too_high(height) { fail :target_too_high_for_planet }
-  views.look_around(scene, count, height)
+  check_view(grid, observer, bearing_count, target_height)
+  views.look_around(Scene.new(grid, observer), bearing_count, target_height)
 }
 
 // Follows one sight line, to `target_height` above the target's ground. A target outside the grid
@@ -80,38 +75,26 @@ pub fn sight(grid: Grid, observer: Observer, target: Cell, target_height: Int = 
     fails ViewError {
   claim terminates
   claim never panics
-  claim succeeds
-    == (can_observe(grid, observer)
-      and 0 <= target_height <= 100_000_000_000
-      and suits_planet(observer, observer.eye_height)
-      and suits_planet(observer, target_height))
+  claim succeeds == (can_observe(grid, observer) and allows_height(observer, target_height))
   claim if succeeds {
     is_sight_at(result, Scene.new(grid, observer), target, target_height)
   }
 
-  scene = Scene.new(grid, observer)
-  height = sights.TargetHeight.of(target_height) else fail :target_height_out_of_range
-  scene.check_eye_height()
-  if scene.is_too_high(height) { fail :target_too_high_for_planet }
-  sights.look_at(scene, target, height)
+  check_sight(grid, observer, target_height)
+  sights.look_at(Scene.new(grid, observer), target, target_height)
 }
 
 // Finds the horizon on one bearing, which is measured clockwise from north.
 pub fn horizon(grid: Grid, observer: Observer, bearing_degrees: F64) -> Horizon fails ViewError {
   claim terminates
   claim never panics except [heading_of]
-  claim succeeds
-    == (can_observe(grid, observer)
-      and bearing_degrees.is_finite()
-      and suits_planet(observer, observer.eye_height))
+  claim succeeds == (can_observe(grid, observer) and bearing_degrees.is_finite())
   claim if succeeds {
     is_horizon(result, Scene.new(grid, observer), bearing_degrees)
   }
 
-  scene = Scene.new(grid, observer)
-  if not bearing_degrees.is_finite() { fail :bearing_not_finite }
-  scene.check_eye_height()
-  horizons.look_toward(scene, bearing_degrees)
+  check_horizon(grid, observer, bearing_degrees)
+  horizons.look_toward(Scene.new(grid, observer), bearing_degrees)
 }
 
 // Plans a radio link from the eye to the top of a mast on the target. A target that's outside the
@@ -122,16 +105,9 @@ pub fn link(grid: Grid, observer: Observer, target: Cell, radio: Radio) -> Link
 
   // `big` recurses, to a depth that depends on the size of a number. Ours are under 500 bits.
   claim never panics except ["deep recursion"]
-  claim succeeds
-    == (can_observe(grid, observer)
-      and is_allowed(radio)
-      and suits_planet(observer, observer.eye_height)
-      and suits_planet(observer, radio.mast_height))
+  claim succeeds == can_link(grid, observer, radio)
   claim if succeeds { is_link_to(result, Scene.new(grid, observer), target, radio) }
 
-  scene = Scene.new(grid, observer)
-  radios.check(radio)
-  scene.check_eye_height()
-  if scene.is_too_high(radio.mast_height) { fail RadioError.mast_too_high_for_planet }
-  links.plan(scene, target, radio)
+  check_link(grid, observer, radio)
+  links.plan(Scene.new(grid, observer), target, radio)
 }

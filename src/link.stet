@@ -14,7 +14,7 @@ import ./geometry {
 import ./grid { Cell }
 import ./radio as radios { Radio, is_allowed, room_needed }
 import ./ray { Axis, AxisStep, Crossing, Ray, is_preferred, miss_in_frame }
-import ./scene { Level, Observer, Scene }
+import ./scene { Level, Observer, Scene, allows_height }
 import ./sight { ray_to }
 
 // A link's verdict is the first of these that fits.
@@ -124,7 +124,7 @@ data Findings {
 }
 
 pub fn plan(scene: Scene, target: Cell, radio: Radio) -> Link {
-  proved require is_allowed(radio)
+  proved require is_allowed(radio), allows_height(scene.observer, radio.mast_height)
 
   claim is_link_to(result, scene, target, radio)
 

@@ -6,10 +6,7 @@ import ./fresnel {
   zone_power,
 }
 import ./ray { Axis, AxisStep, Ray }
-import ./scene { Scene, planet_limit_text }
-
-const max_mast_height = 100_000_000_000
-const max_wavelength = 1_000_000_000_000
+import ./scene { Scene }
 
 pub data Radio {
   // How far the link's end is above the target's ground, in the grid's unit.
@@ -20,36 +17,11 @@ pub data Radio {
   zone_percentage: Int = 60,
 }
 
-pub type RadioError =
-  | mast_height_out_of_range
-  | wavelength_out_of_range
-  | zone_percentage_out_of_range
-  | mast_too_high_for_planet
-
-pub RadioError is Shown {
-  fn text(self) -> Text {
-    match self {
-      :mast_height_out_of_range => "the mast's height must be from 0 to {max_mast_height}"
-      :wavelength_out_of_range => "the wavelength must be from 0 to {max_wavelength} millionths"
-      :zone_percentage_out_of_range => "the percentage of the zone must be from 0 to 100"
-      :mast_too_high_for_planet => "the mast's height {planet_limit_text}"
-    }
-  }
-}
-
 // The limits that README.md promises are written out, so that they don't follow the constants.
 pub spec fn is_allowed(radio: Radio) -> Bool {
   0 <= radio.mast_height <= 100_000_000_000
     and 0 <= radio.wavelength_millionths <= 1_000_000_000_000
     and 0 <= radio.zone_percentage <= 100
-}
-
-pub fn check(radio: Radio) fails RadioError {
-  claim succeeds == is_allowed(radio)
-
-  if not 0 <= radio.mast_height <= max_mast_height { fail :mast_height_out_of_range }
-  if not 0 <= radio.wavelength_millionths <= max_wavelength { fail :wavelength_out_of_range }
-  if not 0 <= radio.zone_percentage <= 100 { fail :zone_percentage_out_of_range }
 }
 
 // The room that's needed at a crossing, in levels times the ray's span, like a `Crossing`'s rise.

@@ -20,36 +20,3 @@ test "on a planet, the ground falls by the square of its distance over twice the
   scene = Scene.new(grid, Observer { viewpoint: corner, eye_height: 2, planet_radius: 250 })
   expect scene.level(scene.cell_at(1, 1)) == -5 * scene.levels_per_unit
 }
-
-test "the observer has to stand on known ground" {
-  grid = field()
-  outside = Observer { viewpoint: Cell { column: each(-1, 2), row: 0 }, eye_height: 0 }
-  expect Scene.new(grid, outside) fails :viewpoint_outside_grid
-  in_gap = Observer { viewpoint: Cell { column: 1, row: 0 }, eye_height: 0 }
-  expect Scene.new(grid, in_gap) fails :viewpoint_has_no_height
-}
-
-test "an eye below the ground or beyond the limit is refused" {
-  grid = field()
-  observer = Observer { viewpoint: corner, eye_height: each(-1, max_eye_height + 1) }
-  expect Scene.new(grid, observer) fails :eye_height_out_of_range
-}
-
-test "a radius that can't be right is refused" {
-  grid = field()
-  var observer = Observer { viewpoint: corner, eye_height: 0 }
-  observer.planet_radius = each(-1, 0, max_radius + 1)
-  expect Scene.new(grid, observer) fails :radius_out_of_range
-  observer.planet_radius = 5
-  expect Scene.new(grid, observer) fails :grid_larger_than_planet
-}
-
-test "a grid may be seven radii long either way, and no longer" {
-  (east_west, north_south) = each((1, 0), (0, 1))
-  observer = Observer { viewpoint: corner, eye_height: 0, planet_radius: 10 }
-  fitting = Grid.new(2, [0, 0, 0, 0], Spacing.square(70))
-  expect Scene.new(fitting, observer) succeeds
-  spacing = Spacing { east_west: 70 + east_west, north_south: 70 + north_south }
-  too_long = Grid.new(2, [0, 0, 0, 0], spacing)
-  expect Scene.new(too_long, observer) fails :grid_larger_than_planet
-}

@@ -3,9 +3,12 @@
 import parallel
 import ./grid { Cell, Grid, Side }
 import ./horizon { Horizon, is_horizon, look_toward }
-import ./scene { Scene, max_bearings }
+import ./scene { Scene }
 import ./sight { Sight, TargetHeight, is_sight_at, judge, ray_to }
 import ./wedges { Wedges }
+
+// A skyline is held in memory, so a count with no limit could end the caller's program.
+pub const max_bearings = 1_000_000
 
 pub type BearingCount = Int where 0 <= it <= max_bearings
 

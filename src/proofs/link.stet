@@ -1,7 +1,9 @@
 part of link
 
 spec fn Line.is_in(self, scene: Scene) -> Bool {
-  is_allowed(@radio) and level_at(scene, @ray.east, @ray.south) == @target_level
+  is_allowed(@radio)
+    and allows_height(scene.observer, @radio.mast_height)
+    and level_at(scene, @ray.east, @ray.south) == @target_level
 }
 
 // The lowest mast that one crossing allows, which may be negative.
