@@ -1,10 +1,31 @@
 // Turns a compass bearing into a ray.
+//
+// The ray ends a million steps ahead, and a whole number of cells aside. That drift is rounded
+// down, since a ray that drifted more than its bearing would leave the grid too soon. But floats
+// can leave an exact bearing, such as a diagonal's, just short of its cell. So a little slack is
+// added first, which has to be between two bounds:
+//
+// - It has to make up what floats lose. That was measured at under 1.6e-9 of a cell, times the
+//   ratio of a cell's sides, and only the tests check it.
+// - It mustn't cost the ray a step. That's proved for as long as the number of steps times the
+//   slack is a little under 1, by `step_is_reached` in src/proofs/bearing.stet.
+//
+//   Ratio of sides   Floats lose   Slack   Sure steps   Steps × slack
+//   up to 250        4e-7          9e-7    1,000,000    0.9
+//   up to 1,000      1.6e-6        2e-6    400,000      0.8
+//
+// The usual slack is about the most that's safe across the longest grid, and 250 is a ratio whose
+// loss it covers twice over. Thinner cells need more slack, so they're sure of fewer steps.
 
 part proofs/bearing
 
 import ./grid { Spacing, max_side }
 import ./ray { Ray }
 import ./scene { Offset }
+
+const usual_slack = 9e-7
+const max_usual_ratio = 250
+const thin_cell_slack = 2e-6
 
 // One unit of distance along a bearing.
 pub data Heading { east: F64, south: F64 }
@@ -53,8 +74,7 @@ pub spec fn reaches_as_far(ray: Ray, heading: Heading, spacing: Spacing) -> Bool
   }
 }
 
-// On very thin cells, a float can't tell an exact bearing from one that reaches a step farther,
-// once they're very long. The limit is written out, so that it doesn't follow the code.
+// The limits that README.md promises are written out, so that they don't follow the constants.
 spec fn sure_steps(spacing: Spacing) -> Int {
   Spacing { east_west, north_south } = spacing
   if east_west <= 250 * north_south and north_south <= 250 * east_west {
@@ -71,10 +91,12 @@ spec fn drift_per_step(heading: Heading, spacing: Spacing) -> F64 {
   min(columns / longer, rows / longer)
 }
 
-fn is_very_thin(spacing: Spacing) -> Bool {
+fn slack_for(spacing: Spacing) -> F64 {
   require spacing.is_valid()
 
-  max(spacing.east_west, spacing.north_south) > 250 * min(spacing.east_west, spacing.north_south)
+  Spacing { east_west, north_south } = spacing
+  is_thin = max(east_west, north_south) > max_usual_ratio * min(east_west, north_south)
+  if is_thin { thin_cell_slack } else { usual_slack }
 }
 
 pub fn ray_toward(bearing_degrees: F64, spacing: Spacing) -> Ray {
@@ -96,10 +118,7 @@ fn ray_along(heading: Heading, spacing: Spacing) -> Ray {
   east = heading.east / F64(spacing.east_west)
   south = heading.south / F64(spacing.north_south)
   longer = max(east.abs(), south.abs())
-
-  // Floats can leave an exact bearing, such as a diagonal's, this far short of the cell at its end.
-  // Under a millionth of a cell can't cost the ray a step.
-  slack = if is_very_thin(spacing) { 2e-6 } else { 9e-7 }
+  slack = slack_for(spacing)
   ray = Ray {
     east: share_of_max_side(east, longer, slack),
     south: share_of_max_side(south, longer, slack),
@@ -107,17 +126,19 @@ fn ray_along(heading: Heading, spacing: Spacing) -> Ray {
 
   proof drift_is_the_lesser(ray, east.abs() / longer, south.abs() / longer, slack)
   prove identical(drift_per_step(heading, spacing), min(east.abs() / longer, south.abs() / longer))
-  proof slack_costs_no_step(ray, heading, spacing, slack)
+  proof slack_costs_no_step(ray, heading, spacing)
   ray
 }
 
-// Rounds toward 0, since a ray that drifted more than its bearing would leave the grid too soon.
+// Rounds toward 0, unless the next whole number is within `slack`. So it's never more than a cell
+// out, and the claim's 1.001 leaves a little over for floats.
 fn share_of_max_side(part: F64, whole: F64, slack: F64) -> Offset {
-  proved require part.abs() <= whole, 1e-10 <= whole <= 2.0, 1e-7 <= slack <= 1e-5
+  // A heading has a part of at least 0.5, and a cell's side is at most 1e9.
+  proved require part.abs() <= whole, 1e-10 <= whole <= 2.0, usual_slack <= slack <= thin_cell_slack
 
   claim never panics
   claim F64(result).is_near(1e6 * (part / whole), 1.001)
-  claim F64(result.abs()) <= 1e6 * (part.abs() / whole) + slack + 1e-8
+  claim F64(result.abs()) <= 1e6 * (part.abs() / whole) + slack + float_error
   claim if part == whole { result == max_side }
   claim if part == -whole { result == -max_side }
 
