@@ -1,6 +1,11 @@
-// Laws that compare two calls. This file is only here for its proofs.
+// The package's laws, which mostly compare two calls. What one call promises is in viewshed.stet.
+//
+// Each `pub proof fn` is a law: its `require` lines say when it applies, its `claim` lines say what
+// holds, and the rest is its proof. The terms that it's stated in follow it. The lemmas are in
+// src/proofs/laws, and nothing here is ever run.
 
-part src/proofs/links, src/proofs/ridges, src/proofs/walls
+part src/proofs/laws/lifts, src/proofs/laws/ridges, src/proofs/laws/walls
+part src/proofs/laws/swapped_ends, src/proofs/laws/zone_room
 
 import ./src/checks { can_link }
 import ./src/fresnel {
@@ -18,8 +23,8 @@ import ./src/scene { Scene, allows_height, can_observe }
 import ./src/sight { Obstruction, Sight, is_obstruction, is_sight_along, ray_to }
 import ./viewshed { Cell, Clearance, Grid, Link, Observer, Radio }
 
-// The ridge is the same too, although `view` meets the ground in another order and skips most of
-// it.
+// A view says the same of a cell as asking about that cell alone. The ridge is the same too,
+// although `view` meets the ground in another order and skips most of it.
 pub proof fn view_agrees_with_sight(
   grid: Grid,
   observer: Observer,
@@ -39,38 +44,7 @@ pub proof fn view_agrees_with_sight(
   }
 }
 
-// Each obstruction is for a target of its own height.
-proof fn obstructions_agree(
-  scene: Scene,
-  ray: Ray,
-  a: Obstruction,
-  a_height: Int,
-  b: Obstruction,
-  b_height: Int,
-) {
-  require is_obstruction(a, scene, ray, a_height), is_obstruction(b, scene, ray, b_height)
-
-  claim a.ridge == b.ridge and a.crosses_gap == b.crosses_gap
-  claim a_height + a.extra_height == b_height + b.extra_height
-
-  more_lift_never_blocks(scene, ray, a_height + a.extra_height, b_height + b.extra_height - 1)
-  more_lift_never_blocks(scene, ray, b_height + b.extra_height, a_height + a.extra_height - 1)
-  prove every axis: Axis {
-    every step in 1..steps(ray, axis) {
-      every other: Axis {
-        every at in 1..steps(ray, other) {
-          if is_ridge(scene, ray, axis, step, a.ridge)
-              and is_ridge(scene, ray, other, at, b.ridge) {
-            a.ridge == b.ridge
-          }
-        }
-      }
-    }
-  } by {
-    ridge_is_unique(scene, ray, axis, step, a.ridge, other, at, b.ridge)
-  }
-}
-
+// A cell that's visible stays so from a higher eye.
 pub proof fn raising_the_eye_hides_nothing(
   grid: Grid,
   low: Observer,
@@ -102,62 +76,7 @@ spec fn is_raised(low: Observer, high: Observer) -> Bool {
   high == Observer { ..low, eye_height: high.eye_height } and high.eye_height >= low.eye_height
 }
 
-proof fn no_new_obstacle(low: Scene, high: Scene, ray: Ray, target_height: Int) {
-  require identical(low.grid, high.grid), is_raised(low.observer, high.observer)
-
-  claim if is_blocked(high, ray, target_height) { is_blocked(low, ray, target_height) }
-  claim if meets_gap(high, ray) { meets_gap(low, ray) }
-
-  prove every axis: Axis {
-    every step in 1..steps(ray, axis) {
-      (blocks(low, ray, axis, step, target_height)
-          or not blocks(high, ray, axis, step, target_height))
-        and (ground(low, ray, axis, step) is none) == (ground(high, ray, axis, step) is none)
-    }
-  } by {
-    everything_sinks_alike(low, high, ray, axis, step, target_height)
-  }
-}
-
-// Seen from a higher eye, the ground sinks by the whole lift, and the sight line by only a part.
-proof fn everything_sinks_alike(
-  low: Scene,
-  high: Scene,
-  ray: Ray,
-  axis: Axis,
-  step: Int,
-  target_height: Int,
-) {
-  require identical(low.grid, high.grid), is_raised(low.observer, high.observer)
-  require 1 <= step < steps(ray, axis)
-
-  claim (ground(low, ray, axis, step) is none) == (ground(high, ray, axis, step) is none)
-  claim if blocks(high, ray, axis, step, target_height) {
-    blocks(low, ray, axis, step, target_height)
-  }
-
-  lift = (high.observer.eye_height - low.observer.eye_height) * unit(low)
-  side = side_crossed(ray, axis, step) / steps(ray, axis)
-  prove lift >= 0
-  prove sinks(level_at(low, ray.east, ray.south), level_at(high, ray.east, ray.south), lift)
-  prove sinks(
-    level_beside(low, ray, axis, step, side),
-    level_beside(high, ray, axis, step, side),
-    lift,
-  )
-  prove sinks(
-    level_beside(low, ray, axis, step, side + 1),
-    level_beside(high, ray, axis, step, side + 1),
-    lift,
-  )
-  prove sinks(ground(low, ray, axis, step), ground(high, ray, axis, step), lift * steps(ray, axis))
-  prove lift * step <= lift * steps(ray, axis)
-}
-
-spec fn sinks(before: Int?, after: Int?, amount: Int) -> Bool {
-  if before is some(level) { after == level - amount } else { after is none }
-}
-
+// A cell that's visible stays so for a taller target.
 pub proof fn raising_the_target_hides_nothing(
   grid: Grid,
   observer: Observer,
@@ -222,6 +141,7 @@ pub proof fn target_uses_up_the_extra_height(
   }
 }
 
+// Raising a hidden target by its extra height clears the known ground, and any less doesn't.
 // `raised` is the same land with only the target made higher.
 pub proof fn extra_height_is_exact(
   grid: Grid,
@@ -278,59 +198,6 @@ spec fn differs_only_at(a: Grid, b: Grid, target: Cell) -> Bool {
           or a.height_at(column, row) == b.height_at(column, row)
       }
     }
-}
-
-proof fn only_the_target_moves(
-  before: Scene,
-  after: Scene,
-  ray: Ray,
-  target_height: Int,
-  lift: Int,
-) {
-  spec target = before.cell_at(ray.east, ray.south)
-
-  require before.observer == after.observer, differs_only_at(before.grid, after.grid, target)
-  require before.grid.height(target) is some(height) and after.grid.height(target) == height + lift
-  require ray.east != 0 or ray.south != 0
-
-  claim is_blocked(after, ray, target_height) == is_blocked(before, ray, target_height + lift)
-  claim meets_gap(after, ray) == meets_gap(before, ray)
-
-  prove sinks(
-    level_at(after, ray.east, ray.south),
-    level_at(before, ray.east, ray.south),
-    lift * unit(before),
-  )
-  prove every axis: Axis {
-    every step in 1..steps(ray, axis) {
-      ground(after, ray, axis, step) == ground(before, ray, axis, step)
-        and blocks(after, ray, axis, step, target_height)
-          == blocks(before, ray, axis, step, target_height + lift)
-        and is_over_grid(after, ray, axis, step) == is_over_grid(before, ray, axis, step)
-    }
-  } by {
-    ground_is_unmoved(before, after, ray, axis, step)
-  }
-}
-
-// No ground on the way to a target is interpolated from the target itself.
-proof fn ground_is_unmoved(before: Scene, after: Scene, ray: Ray, axis: Axis, step: Int) {
-  require before.observer == after.observer, 1 <= step < steps(ray, axis)
-  require differs_only_at(before.grid, after.grid, before.cell_at(ray.east, ray.south))
-
-  claim ground(after, ray, axis, step) == ground(before, ray, axis, step)
-}
-
-proof fn more_lift_never_blocks(scene: Scene, ray: Ray, less: Int, more: Int) {
-  claim if less <= more and is_blocked(scene, ray, more) { is_blocked(scene, ray, less) }
-
-  if less <= more {
-    prove every axis: Axis {
-      every step in 1..steps(ray, axis) {
-        blocks(scene, ray, axis, step, less) or not blocks(scene, ray, axis, step, more)
-      }
-    }
-  }
 }
 
 // A wall or a band of missing cells is a chain of neighbors, which may touch only at their corners.
@@ -395,6 +262,8 @@ spec fn level_of(scene: Scene, cell: Cell) -> Int? {
   level_at(scene, cell.column - viewpoint.column, cell.row - viewpoint.row)
 }
 
+// Swapping the ends, with their heights, only swaps the two least heights. The tightest place's
+// name isn't compared, since a tie goes by the viewpoint.
 pub proof fn link_is_the_same_from_either_end(
   grid: Grid,
   observer: Observer,
@@ -420,6 +289,21 @@ pub proof fn link_is_the_same_from_either_end(
   }
 }
 
+spec fn is_swap_of(a: Link, b: Link) -> Bool {
+  a.verdict == b.verdict
+    and a.clearance is some(there)
+    and b.clearance is some(home)
+    and is_swapped_clearance(there, home)
+}
+
+spec fn is_swapped_clearance(there: Clearance, home: Clearance) -> Bool {
+  there.crosses_gap == home.crosses_gap
+    and there.tightest?.margin == home.tightest?.margin
+    and there.least_mast_height == home.least_eye_height
+    and there.least_eye_height == home.least_mast_height
+}
+
+// The limits on a mast are those on an eye.
 pub proof fn link_is_refused_from_both_ends_or_neither(
   grid: Grid,
   observer: Observer,
@@ -433,20 +317,6 @@ pub proof fn link_is_refused_from_both_ends_or_neither(
 
   claim (viewshed.link(grid, observer, target, radio) succeeds)
     == (viewshed.link(grid, opposite, observer.viewpoint, swapped) succeeds)
-}
-
-spec fn is_swap_of(a: Link, b: Link) -> Bool {
-  a.verdict == b.verdict
-    and a.clearance is some(there)
-    and b.clearance is some(home)
-    and is_swapped_clearance(there, home)
-}
-
-spec fn is_swapped_clearance(there: Clearance, home: Clearance) -> Bool {
-  there.crosses_gap == home.crosses_gap
-    and there.tightest?.margin == home.tightest?.margin
-    and there.least_mast_height == home.least_eye_height
-    and there.least_eye_height == home.least_mast_height
 }
 
 // A planner who asks again with another height gets what the least heights promised. `link` itself
@@ -483,6 +353,7 @@ pub proof fn least_heights_are_exact(
   }
 }
 
+// With no mast and no wavelength, `link` and `sight` agree.
 pub proof fn link_of_light_is_a_sight_line(
   grid: Grid,
   observer: Observer,

@@ -1,4 +1,38 @@
+// Lemmas that show that a sight line has only one ridge.
+
 part of proved
+
+// Each obstruction is for a target of its own height.
+proof fn obstructions_agree(
+  scene: Scene,
+  ray: Ray,
+  a: Obstruction,
+  a_height: Int,
+  b: Obstruction,
+  b_height: Int,
+) {
+  require is_obstruction(a, scene, ray, a_height), is_obstruction(b, scene, ray, b_height)
+
+  claim a.ridge == b.ridge and a.crosses_gap == b.crosses_gap
+  claim a_height + a.extra_height == b_height + b.extra_height
+
+  more_lift_never_blocks(scene, ray, a_height + a.extra_height, b_height + b.extra_height - 1)
+  more_lift_never_blocks(scene, ray, b_height + b.extra_height, a_height + a.extra_height - 1)
+  prove every axis: Axis {
+    every step in 1..steps(ray, axis) {
+      every other: Axis {
+        every at in 1..steps(ray, other) {
+          if is_ridge(scene, ray, axis, step, a.ridge)
+              and is_ridge(scene, ray, other, at, b.ridge) {
+            a.ridge == b.ridge
+          }
+        }
+      }
+    }
+  } by {
+    ridge_is_unique(scene, ray, axis, step, a.ridge, other, at, b.ridge)
+  }
+}
 
 // Two crossings that both look highest are at one place. If they're on two axes, it's a cell's
 // center.

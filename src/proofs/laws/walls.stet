@@ -1,3 +1,5 @@
+// Lemmas that show that every join between neighbors is ground under the lines that cross it.
+
 part of proved
 
 proof fn clear_line_clears_join(
