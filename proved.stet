@@ -399,21 +399,6 @@ pub proof fn clear_link_has_its_mast_in_sight(
   require can_link(grid, observer, radio)
 
   claim if viewshed.link(grid, observer, target, radio).verdict is :clear {
-    match viewshed.sight(grid, observer, target) {
-      :visible => true
-      :unknown => false
-      :hidden(obstruction) =>
-        obstruction.extra_height <= radio.mast_height and not obstruction.crosses_gap
-    }
-  }
-
-  if viewshed.sight(grid, observer, target) is :hidden(obstruction) {
-    scene = Scene.new(grid, observer)
-    more_lift_never_blocks(
-      scene,
-      ray_to(scene, target),
-      radio.mast_height,
-      obstruction.extra_height - 1,
-    )
+    viewshed.sight(grid, observer, target, radio.mast_height) is :visible
   }
 }

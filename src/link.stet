@@ -7,9 +7,9 @@ import ./fresnel {
   room_at, room_from_other_end, surplus_at, wins_tie,
 }
 import ./geometry {
-  blocks, cells_away, center_is_alone, ground, is_beside, is_better_name, is_blocked, is_end,
-  is_named, level_at, level_beside, lines_meet, meets_gap, meets_ground, miss, offset_of,
-  place_in_line, side_crossed, stays_over_grid, steps, twice_meeting, unit,
+  blocks, cells_away, center_is_alone, ground, ground_is_within_levels, is_beside, is_better_name,
+  is_blocked, is_end, is_named, level_at, level_beside, lines_meet, meets_gap, meets_ground, miss,
+  offset_of, place_in_line, side_crossed, stays_over_grid, steps, twice_meeting, unit,
 }
 import ./grid { Cell }
 import ./radio as radios { Radio, is_allowed, room_needed }

@@ -1,8 +1,8 @@
 // What an observer can tell of one cell.
 
 import ./geometry {
-  blocks, ground, is_blocked, is_ridge, level_at, level_beside, meets_gap, side_crossed, steps,
-  unit,
+  blocks, ground, ground_is_within_levels, is_blocked, is_ridge, level_at, level_beside, meets_gap,
+  side_crossed, steps, unit,
 }
 import ./grid { Cell }
 import ./ray { Axis, Profile, Ray }
@@ -96,7 +96,9 @@ pub fn judge(scene: Scene, ray: Ray, profile: Profile, target_height: TargetHeig
     shortfall = crossing.rise - top_level * crossing.step
     if shortfall > 0 {
       gain_per_unit = i128(scene.levels_per_unit) * crossing.step
-      proof ground_is_bounded(scene, ray, crossing.axis, crossing.step)
+      proof ground_is_within_levels(scene, ray, crossing.axis, crossing.step, crossing.rise)
+      proof mul_monotonic(steps(ray, crossing.axis), 1 << 21, unit(scene))
+      prove crossing.rise <= (1 << 53) * unit(scene)
       prove shortfall <= (1 << 54) * gain_per_unit
       extra_height = Int((shortfall - 1) / gain_per_unit + 1)
       proof steepest_decides(scene, ray, profile, target_height + extra_height)

@@ -128,6 +128,37 @@ pub proof fn stays_over_grid(scene: Scene, ray: Ray, axis: Axis, step: Int) {
   claim is_over_grid(scene, ray, axis, step)
 }
 
+// The ground is no higher or lower than a cell can be, which keeps the heights that are worked out
+// from it within an Int.
+pub proof fn ground_is_within_levels(scene: Scene, ray: Ray, axis: Axis, step: Int, rise: Int) {
+  spec count = steps(ray, axis)
+
+  require 1 <= step < count, ground(scene, ray, axis, step) == rise
+
+  claim -(1 << 43) * (unit(scene) * count) <= rise <= (1 << 32) * (unit(scene) * count)
+
+  (side, weight) = (side_crossed(ray, axis, step) / count, side_crossed(ray, axis, step) % count)
+  (low, high) = (-(1 << 43) * unit(scene), (1 << 32) * unit(scene))
+  for_end = if weight == 0 { side } else { side + 1 }
+  if level_beside(scene, ray, axis, step, side) is some(start)
+      and level_beside(scene, ray, axis, step, for_end) is some(end) {
+    (a, b) = (place_in_line(axis, step, side), place_in_line(axis, step, for_end))
+    level_is_bounded(scene, offset_of(ray, a.0, a.1).0, offset_of(ray, a.0, a.1).1, start)
+    level_is_bounded(scene, offset_of(ray, b.0, b.1).0, offset_of(ray, b.0, b.1).1, end)
+    mul_monotonic(start, high, count - weight)
+    mul_monotonic(low, end, weight)
+    mul_monotonic(end, high, weight)
+  }
+}
+
+proof fn level_is_bounded(scene: Scene, east: Int, south: Int, level: Int) {
+  require level_at(scene, east, south) == level
+
+  claim -(1 << 43) * unit(scene) <= level <= (1 << 32) * unit(scene)
+
+  prove scene.level(scene.cell_at(east, south)) == level
+}
+
 // Twice how far ahead and aside two lines of different axes meet.
 pub spec fn twice_meeting(axis: Axis, step: Int, other: Axis, at: Int) -> (Int, Int) {
   (first, a, second, b) = if Int(axis) < Int(other) {

@@ -28,23 +28,3 @@ proof fn gentler_slope_is_lower(rise: Int, step: Int, steep_rise: Int, steep_ste
 
   claim rise <= top * step
 }
-
-// No ground is more than the range of an i32 above the eye, so an extra height fits in an Int.
-proof fn ground_is_bounded(scene: Scene, ray: Ray, axis: Axis, step: Int) {
-  require 1 <= step < steps(ray, axis)
-
-  claim if ground(scene, ray, axis, step) is some(rise) { rise <= (1 << 53) * unit(scene) }
-
-  count = steps(ray, axis)
-  aside = side_crossed(ray, axis, step)
-  highest = (1 << 32) * unit(scene)
-  if level_beside(scene, ray, axis, step, aside / count) is some(before) {
-    mul_monotonic(before, highest, count - aside % count)
-  }
-
-  if level_beside(scene, ray, axis, step, aside / count + 1) is some(after) {
-    mul_monotonic(after, highest, aside % count)
-  }
-
-  mul_monotonic(count, 1 << 21, highest)
-}

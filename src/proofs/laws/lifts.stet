@@ -15,12 +15,12 @@ proof fn no_new_obstacle(low: Scene, high: Scene, ray: Ray, target_height: Int) 
         and (ground(low, ray, axis, step) is none) == (ground(high, ray, axis, step) is none)
     }
   } by {
-    everything_sinks_alike(low, high, ray, axis, step, target_height)
+    line_sinks_less(low, high, ray, axis, step, target_height)
   }
 }
 
 // Seen from a higher eye, the ground sinks by the whole lift, and the sight line by only a part.
-proof fn everything_sinks_alike(
+proof fn line_sinks_less(
   low: Scene,
   high: Scene,
   ray: Ray,
@@ -36,22 +36,38 @@ proof fn everything_sinks_alike(
     blocks(low, ray, axis, step, target_height)
   }
 
+  everything_sinks_alike(low, high, ray, axis, step)
   lift = (high.observer.eye_height - low.observer.eye_height) * unit(low)
-  side = side_crossed(ray, axis, step) / steps(ray, axis)
   prove lift >= 0
-  prove sinks(level_at(low, ray.east, ray.south), level_at(high, ray.east, ray.south), lift)
-  prove sinks(
-    level_beside(low, ray, axis, step, side),
-    level_beside(high, ray, axis, step, side),
-    lift,
-  )
-  prove sinks(
-    level_beside(low, ray, axis, step, side + 1),
-    level_beside(high, ray, axis, step, side + 1),
-    lift,
-  )
-  prove sinks(ground(low, ray, axis, step), ground(high, ray, axis, step), lift * steps(ray, axis))
   prove lift * step <= lift * steps(ray, axis)
+}
+
+// Levels are measured from the eye, so moving it up or down moves them all the other way.
+proof fn everything_sinks_alike(scene: Scene, moved: Scene, ray: Ray, axis: Axis, step: Int) {
+  spec lift = (moved.observer.eye_height - scene.observer.eye_height) * unit(scene)
+
+  require identical(scene.grid, moved.grid), 1 <= step < steps(ray, axis)
+  require moved.observer == Observer { ..scene.observer, eye_height: moved.observer.eye_height }
+
+  claim unit(moved) == unit(scene)
+  claim sinks(level_at(scene, ray.east, ray.south), level_at(moved, ray.east, ray.south), lift)
+  claim sinks(
+    ground(scene, ray, axis, step),
+    ground(moved, ray, axis, step),
+    lift * steps(ray, axis),
+  )
+
+  side = side_crossed(ray, axis, step) / steps(ray, axis)
+  prove sinks(
+    level_beside(scene, ray, axis, step, side),
+    level_beside(moved, ray, axis, step, side),
+    lift,
+  )
+  prove sinks(
+    level_beside(scene, ray, axis, step, side + 1),
+    level_beside(moved, ray, axis, step, side + 1),
+    lift,
+  )
 }
 
 spec fn sinks(before: Int?, after: Int?, amount: Int) -> Bool {

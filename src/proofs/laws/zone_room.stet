@@ -23,39 +23,10 @@ proof fn room_is_kept(
         == has_room_at(moved, ray, other, axis, step, eye, mast, 0)
     }
   } by {
-    room_ignores_the_given_eye(scene, moved, ray, axis, step, eye, mast)
+    everything_sinks_alike(scene, moved, ray, axis, step)
+    prove room_at(scene, ray, axis, step, eye, mast) == room_at(moved, ray, axis, step, eye, mast)
     prove zone_power(scene, ray, radio, axis, step) == zone_power(moved, ray, other, axis, step)
   }
-}
-
-proof fn room_ignores_the_given_eye(
-  scene: Scene,
-  moved: Scene,
-  ray: Ray,
-  axis: Axis,
-  step: Int,
-  eye: Int,
-  mast: Int,
-) {
-  require identical(scene.grid, moved.grid), 1 <= step < steps(ray, axis)
-  require moved.observer == Observer { ..scene.observer, eye_height: moved.observer.eye_height }
-
-  claim room_at(scene, ray, axis, step, eye, mast) == room_at(moved, ray, axis, step, eye, mast)
-
-  lift = (moved.observer.eye_height - scene.observer.eye_height) * unit(scene)
-  side = side_crossed(ray, axis, step) / steps(ray, axis)
-  prove unit(moved) == unit(scene)
-  prove sinks(level_at(scene, ray.east, ray.south), level_at(moved, ray.east, ray.south), lift)
-  prove sinks(
-    level_beside(scene, ray, axis, step, side),
-    level_beside(moved, ray, axis, step, side),
-    lift,
-  )
-  prove sinks(
-    level_beside(scene, ray, axis, step, side + 1),
-    level_beside(moved, ray, axis, step, side + 1),
-    lift,
-  )
 }
 
 proof fn room_is_never_blocked(scene: Scene, ray: Ray, radio: Radio, mast: Int) {
