@@ -2,10 +2,8 @@
 // with each kind of gap that a survey might leave in it.
 
 import random
-import viewshed { Cell, Grid, Observer, Spacing }
-
-// Gaps should cost less than twice the time, and the rest is for noise.
-const max_slowdown = 3
+import viewshed { Cell, Grid }
+import ./timing { keeps_up, make_grid, on_earth }
 
 type Gaps = ocean | strait | all_but_an_island | lowlands | border | specks | most_cells
 
@@ -30,50 +28,19 @@ fn hill_height(cell: Cell) -> i32 {
   i32(height.to_int() else panic("the waves are finite"))
 }
 
-fn make_grid(columns: Int, rows: Int, height_of: fn(Cell) -> i32?) -> Grid {
-  heights = List.filled_by(columns * rows, at => {
-    height_of(Cell { column: at % columns, row: at / columns })
-  })
-
-  Grid.new(columns, heights, Spacing.square(30))
-}
-
-fn time_view(grid: Grid, viewpoint: Cell) -> Duration {
-  observer = Observer { viewpoint, eye_height: 30, planet_radius: viewshed.earth_radius_meters }
-  start = Clock.monotonic()
-  seen = viewshed.view(grid, observer, bearing_count: 0)
-  if seen.at(viewpoint) is not :visible { panic("the viewpoint's own cell is visible") }
-  Clock.monotonic() - start
-}
-
-// A busy machine can spoil a comparison, so one that fails is made again, twice.
-fn keeps_up(title: Str, survey: Grid, land: Grid, viewpoint: Cell, edit whole: Duration) -> Bool {
-  for _ in 0..3 {
-    took = time_view(survey, viewpoint)
-    Console.print("{title}: {took}, against {whole} with no gaps")
-    if took <= whole * max_slowdown { return true }
-    whole = time_view(land, viewpoint)
-  }
-
-  Console.print("{title}: FAILED, more than {max_slowdown} times as slow")
-  false
-}
-
 fn main() -> u8 {
   var rng = random.new(1), code: u8 = 0
   for (columns, rows) in [(900, 900), (4000, 120), (40, 2500)] {
     land = make_grid(columns, rows, cell => hill_height(cell))
     viewpoint = Cell { column: min(columns, rows) / 4, row: min(columns, rows) / 4 }
-    var whole = time_view(land, viewpoint)
+    observer = on_earth(viewpoint, eye_height: 30)
     for gaps in Gaps.all {
       survey = make_grid(columns, rows, cell => {
         is_gap = cell != viewpoint and is_missing(gaps, land, viewpoint, cell, edit rng)
         if is_gap { none } else { land.height(cell) }
       })
 
-      if not keeps_up("{columns} x {rows}, {gaps}", survey, land, viewpoint, edit whole) {
-        code = 1
-      }
+      if not keeps_up("{columns} x {rows}, {gaps}", survey, land, observer, _ => {}) { code = 1 }
     }
   }
 

@@ -1,54 +1,36 @@
 // Checks that a view of a nearly level plain takes at most three times as long as one of open sea.
 
 import random
-import viewshed { Cell, Grid, Observer, Spacing }
+import viewshed { Cell, Grid }
+import ./timing { check_all_is_known, keeps_up, make_grid, on_earth }
 
-const max_slowdown = 3
-
-fn make_grid(side: Int, height_of: fn(Int, Int) -> Int) -> Grid {
-  heights = List.filled_by(side * side, at => some(i32(height_of(at % side, at / side))))
-  Grid.new(side, heights, Spacing.square(30))
-}
+fn middle(side: Int) -> Cell { Cell { column: side / 2, row: side / 2 } }
 
 fn patterned_plain(side: Int) -> Grid {
-  make_grid(side, (x, y) => (x * x + 3 * y * y + x * y) % 7 % 3)
-}
-
-fn random_plain(side: Int, middle_height: Int, edit rng: random.Rng) -> Grid {
-  make_grid(side, (x, y) => if x == side / 2 and y == side / 2 {
-    middle_height
-  } else {
-    rng.below(3)
+  make_grid(side, side, cell => {
+    (x, y) = (cell.column, cell.row)
+    i32((x * x + 3 * y * y + x * y) % 7 % 3)
   })
 }
 
-// Looks from the middle, and returns how long that took and how many cells are visible.
-fn time_view(grid: Grid, eye_height: Int) -> (Duration, Int) {
-  viewpoint = Cell { column: grid.columns / 2, row: grid.rows / 2 }
-  observer = Observer { viewpoint, eye_height, planet_radius: viewshed.earth_radius_meters }
-  start = Clock.monotonic()
-  seen = viewshed.view(grid, observer, bearing_count: 0)
-  took = Clock.monotonic() - start
-  if seen.sights.has(:unknown) { panic("no ground is missing") }
-  (took, seen.sights.count(sight => sight is :visible))
+fn random_plain(side: Int, middle_height: Int, edit rng: random.Rng) -> Grid {
+  make_grid(
+    side,
+    side,
+    cell => i32(if cell == middle(side) { middle_height } else { rng.below(3) }),
+  )
 }
 
-// A busy machine can spoil a comparison, so one that fails is made again, twice.
-fn keeps_up(title: Str, plain: Grid, eye_height: Int, expected_visible: Int? = none) -> Bool {
-  sea = make_grid(plain.columns, (_, _) => 0)
-  for _ in 0..3 {
-    (at_sea, _) = time_view(sea, eye_height)
-    (took, visible) = time_view(plain, eye_height)
+fn is_quick(title: Str, plain: Grid, eye_height: Int, expected_visible: Int? = none) -> Bool {
+  sea = make_grid(plain.columns, plain.rows, _ => 0)
+  observer = on_earth(middle(plain.columns), eye_height)
+  keeps_up("{title}, from {eye_height} up", plain, sea, observer, seen => {
+    check_all_is_known(seen)
+    visible = seen.sights.count(sight => sight is :visible)
     if expected_visible is some(expected) and visible != expected {
       panic("{visible} cells are visible, and not {expected}")
     }
-
-    Console.print("{title}, from {eye_height} up: {took}, against {at_sea} at sea")
-    if took <= at_sea * max_slowdown { return true }
-  }
-
-  Console.print("{title}: FAILED, more than {max_slowdown} times as slow")
-  false
+  })
 }
 
 fn main() -> u8 {
@@ -58,12 +40,12 @@ fn main() -> u8 {
   for ground in 0..=2 {
     for eye_height in 0..=3 {
       plain = random_plain(901, ground, edit rng)
-      if not keeps_up("random, standing on {ground}", plain, eye_height) { code = 1 }
+      if not is_quick("random, standing on {ground}", plain, eye_height) { code = 1 }
     }
   }
 
   for (side, eye_height, expected) in [(1201, 2, 121), (1201, 0, 7), (3601, 0, 64)] {
-    if not keeps_up("{side} cells wide", patterned_plain(side), eye_height, expected) { return 1 }
+    if not is_quick("{side} cells wide", patterned_plain(side), eye_height, expected) { return 1 }
   }
 
   code
