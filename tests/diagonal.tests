@@ -1,26 +1,21 @@
 // The ground joins each cell to its diagonal neighbors too, so a wall has no holes at its corners.
 
-import viewshed { Cell, Grid, Observer, Sight, Spacing, horizon, sight, view }
-import ./lands { at_corner, cell, cells_of, hidden, is_known_at, land }
-
-fn expect_sight(grid: Grid, observer: Observer, target: Cell, expected: Sight) {
-  expect sight(grid, observer, target) == expected
-  expect view(grid, observer, bearing_count: 0).at(target) == expected
-}
+import viewshed { Cell, Grid, Observer, Spacing, horizon, view }
+import ./lands { at_corner, cell, cells_of, checked_view, hidden, is_known_at, land }
 
 test "two cells that touch at a corner block a line between them, from either side" {
   grid = land([[0, 1000], [1000, 0]], 30)
-  expect_sight(grid, at_corner(2), cell(1, 1), hidden(cell(1, 0), 1998))
+  expect checked_view(grid, at_corner(2)).at(cell(1, 1)) == hidden(cell(1, 0), 1998)
   expect is_known_at(horizon(grid, at_corner(2), 135.0), cell(1, 0), 21.213, 88.782)
   opposite = Observer { viewpoint: cell(1, 1), eye_height: 2 }
-  expect_sight(grid, opposite, cell(0, 0), hidden(cell(1, 0), 1998))
+  expect checked_view(grid, opposite).at(cell(0, 0)) == hidden(cell(1, 0), 1998)
 }
 
 test "the level floor of a narrow diagonal valley is hidden, as if by such walls" {
   heights = List.filled_by(81, at => some(i32(7 * (at / 9 - at % 9).abs())))
   grid = Grid.new(9, heights, Spacing.square(30))
-  expect_sight(grid, at_corner(2), cell(1, 1), hidden(cell(1, 0), 12))
-  expect_sight(grid, at_corner(2), cell(8, 8), hidden(cell(1, 0), 82))
+  expect checked_view(grid, at_corner(2)).at(cell(1, 1)) == hidden(cell(1, 0), 12)
+  expect checked_view(grid, at_corner(2)).at(cell(8, 8)) == hidden(cell(1, 0), 82)
 }
 
 const in_the_middle = Observer { viewpoint: cell(50, 50), eye_height: 170 }
@@ -54,27 +49,27 @@ test "a diagonal band of missing cells leaves all that's outside it unknown" {
 
 test "a ridge on a diagonal is the end that's closer to the line, or else the more northern" {
   grid = land([[0, 0, 0, 3], [0, 0, 3, 0], [0, 3, 0, 0], [3, 0, 0, 0]], 30)
-  expect_sight(grid, at_corner(2), cell(3, 2), hidden(cell(2, 1), 4))
-  expect_sight(grid, at_corner(2), cell(2, 3), hidden(cell(1, 2), 4))
-  expect_sight(grid, at_corner(2), cell(3, 3), hidden(cell(2, 1), 4))
+  expect checked_view(grid, at_corner(2)).at(cell(3, 2)) == hidden(cell(2, 1), 4)
+  expect checked_view(grid, at_corner(2)).at(cell(2, 3)) == hidden(cell(1, 2), 4)
+  expect checked_view(grid, at_corner(2)).at(cell(3, 3)) == hidden(cell(2, 1), 4)
 }
 
 // The line to (3, 1) passes through the middle of the four cells in columns 1 and 2.
 test "where two diagonals cross, both count" {
   falling = land([[0, 6, 0, 0], [0, 0, 12, 0]])
-  expect_sight(falling, at_corner(0), cell(3, 1), hidden(cell(2, 1), 18))
+  expect checked_view(falling, at_corner(0)).at(cell(3, 1)) == hidden(cell(2, 1), 18)
   rising = land([[0, 0, 6, 0], [0, 12, 0, 0]])
-  expect_sight(rising, at_corner(0), cell(3, 1), hidden(cell(1, 1), 18))
+  expect checked_view(rising, at_corner(0)).at(cell(3, 1)) == hidden(cell(1, 1), 18)
   half_known = land([[0, 6, none, 0], [0, 0, 12, 0]])
-  expect_sight(half_known, at_corner(0), cell(3, 1), hidden(cell(2, 1), 18, true))
+  expect checked_view(half_known, at_corner(0)).at(cell(3, 1)) == hidden(cell(2, 1), 18, true)
 }
 
 test "a diagonal with a missing end is missing data" {
   level = land([[0, 0, none], [0, 0, 0]], 30)
-  expect_sight(level, at_corner(2), cell(1, 1), :visible)
-  expect_sight(level, at_corner(2), cell(2, 1), :unknown)
+  expect checked_view(level, at_corner(2)).at(cell(1, 1)) == :visible
+  expect checked_view(level, at_corner(2)).at(cell(2, 1)) == :unknown
   raised = land([[0, 9, none], [0, 0, 0]], 30)
-  expect_sight(raised, at_corner(2), cell(2, 1), hidden(cell(1, 0), 14, true))
+  expect checked_view(raised, at_corner(2)).at(cell(2, 1)) == hidden(cell(1, 0), 14, true)
 }
 
 test "all of an even slope is visible from the ground" {
@@ -86,6 +81,7 @@ test "all of an even slope is visible from the ground" {
 
 test "a diagonal runs straight between cells that curvature has lowered" {
   observer = Observer { ..at_corner(0), planet_radius: 1000 }
-  expect_sight(land([[0, 0], [0, 0]], 1000), observer, cell(1, 1), :visible)
-  expect_sight(land([[0, 0], [1, 0]], 1000), observer, cell(1, 1), hidden(cell(0, 1), 1))
+  expect checked_view(land([[0, 0], [0, 0]], 1000), observer).at(cell(1, 1)) == :visible
+  expect checked_view(land([[0, 0], [1, 0]], 1000), observer).at(cell(1, 1))
+    == hidden(cell(0, 1), 1)
 }

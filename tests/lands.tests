@@ -1,7 +1,9 @@
 // Grids, observers and answers for the other tests.
 
 import random
-import viewshed { Cell, Grid, Horizon, Observer, Obstruction, Sight, Spacing }
+import viewshed {
+  Cell, Grid, Horizon, Observer, Obstruction, Radio, Sight, Spacing, View, sight, view,
+}
 
 pub fn cell(column: Int, row: Int) -> Cell { Cell { column, row } }
 
@@ -10,6 +12,10 @@ pub fn land(rows: [List<i32?>], spacing: Int = 1) -> Grid {
 }
 
 pub fn at_corner(eye_height: Int) -> Observer { Observer { viewpoint: cell(0, 0), eye_height } }
+
+pub fn radio(mast_height: Int, wavelength_millionths: Int = 0) -> Radio {
+  Radio { mast_height, wavelength_millionths }
+}
 
 pub fn hidden(ridge: Cell, extra_height: Int, crosses_gap: Bool = false) -> Sight {
   :hidden(Obstruction { ridge, extra_height, crosses_gap })
@@ -24,6 +30,19 @@ pub fn is_known_at(found: Horizon, ridge: Cell, distance: F64, elevation_degrees
 
 pub fn cells_of(grid: Grid) -> List<Cell> {
   List.filled_by(grid.columns * grid.rows, at => cell(at % grid.columns, at / grid.columns))
+}
+
+// Takes a view, and expects it to agree with the sight line to each of its cells.
+pub fn checked_view(
+  grid: Grid,
+  observer: Observer,
+  bearing_count: Int = 360,
+  target_height: Int = 0,
+) -> View {
+  seen = view(grid, observer, bearing_count, target_height)
+  expect seen.sights == cells_of(grid).map(target => sight(grid, observer, target, target_height))
+  expect seen.sights == cells_of(grid).map(target => seen.at(target))
+  seen
 }
 
 // The neighbors that come after a cell, row by row, so that each pair of neighbors is listed once.

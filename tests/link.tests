@@ -3,11 +3,7 @@
 import viewshed {
   Cell, Clearance, Grid, Link, Observer, Pinch, Radio, Spacing, Verdict, link, sight,
 }
-import ./lands { at_corner, cell, hidden, land }
-
-fn radio(mast_height: Int, wavelength_millionths: Int) -> Radio {
-  Radio { mast_height, wavelength_millionths }
-}
+import ./lands { at_corner, cell, hidden, land, radio }
 
 // The link from the northwest corner to the southeast.
 fn across(grid: Grid, eye_height: Int, far_end: Radio) -> Link {

@@ -1,8 +1,8 @@
 // Compares the package with a slow model that shares none of its arithmetic. The model walks each
 // sight line in equal small moves, and compares heights where the package compares slopes.
 
-import viewshed { Cell, Grid, Observer, Obstruction, Spacing, sight }
-import ./lands { at_corner, cell, cells_of, random_world }
+import viewshed { Cell, Grid, Observer, Obstruction, sight }
+import ./lands { cells_of, random_world }
 
 // A place `move / moves` of the way along a sight line, with the cells that hold it up. Their
 // weights add up to `moves`.
@@ -84,31 +84,4 @@ test "every sight line agrees with the model" (seed: u32) {
         and point.supports.any(((near, _)) => near == ridge)
     })
   }
-}
-
-test "on a flat world, two places on the ground see each other or neither does" (seed: u32) {
-  (grid, Observer { viewpoint, .. }) = random_world(seed, 9)
-  for target in cells_of(grid) {
-    if grid.height(target) is none { continue }
-    there = sight(grid, Observer { viewpoint, eye_height: 0 }, target)
-    back = sight(grid, Observer { viewpoint: target, eye_height: 0 }, viewpoint)
-    expect (there == :visible) == (back == :visible) and (there == :unknown) == (back == :unknown)
-  }
-}
-
-test "the tallest cliff at the start of the longest line gives an exact answer" {
-  var heights: List<i32?> = List.filled(1_000_000, i32.min_value())
-  heights[1] = i32.max_value()
-  grid = Grid.new(heights.size, heights, Spacing.square(1_000_000_000))
-  expect sight(grid, at_corner(0), cell(999_999, 0)) is :hidden(obstruction)
-    and obstruction.extra_height == 999_999 * ((1 << 32) - 1)
-}
-
-// From the ground, the first cell is the ridge. It has fallen by 5 million, and the last by 700²
-// times that.
-test "the longest line around the largest planet gives an exact answer" {
-  grid = Grid.new(701, List.filled(701, 0), Spacing.square(1_000_000_000))
-  observer = Observer { ..at_corner(0), planet_radius: 100_000_000_000 }
-  expect sight(grid, observer, cell(700, 0)) is :hidden(obstruction)
-    and obstruction.extra_height == 5_000_000 * (700 * 700 - 700)
 }

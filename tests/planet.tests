@@ -2,7 +2,7 @@
 
 import random
 import viewshed { Grid, Observer, Radio, RadioError, ViewError, horizon, link, sight, view }
-import ./lands { at_corner, cell, hidden, land }
+import ./lands { at_corner, cell, hidden, land, radio }
 
 // This goes halfway around the Earth.
 fn long_sea() -> Grid { land([List.filled(2001, 0)], 10_000) }
@@ -10,8 +10,6 @@ fn long_sea() -> Grid { land([List.filled(2001, 0)], 10_000) }
 fn on_earth(eye_height: Int) -> Observer {
   Observer { ..at_corner(eye_height), planet_radius: 6_371_000 }
 }
-
-fn mast(mast_height: Int) -> Radio { Radio { mast_height, wavelength_millionths: 0 } }
 
 test "an eye may be a tenth of the radius up" {
   seen = view(long_sea(), on_earth(637_100)).sights
@@ -23,12 +21,12 @@ test "an eye may be a tenth of the radius up" {
 test "a target may be a tenth of the radius tall" {
   expect sight(long_sea(), on_earth(0), cell(285, 0), 637_100) == :visible
   expect sight(long_sea(), on_earth(0), cell(286, 0), 637_100) == hidden(cell(1, 0), 2596)
-  expect link(long_sea(), on_earth(0), cell(285, 0), mast(637_100)).verdict == :clear
+  expect link(long_sea(), on_earth(0), cell(285, 0), radio(637_100)).verdict == :clear
 }
 
 test "an extra height or a least height may be over a tenth of the radius" {
   expect sight(long_sea(), on_earth(0), cell(2000, 0)) == hidden(cell(1, 0), 31_376_550)
-  clearance = try link(long_sea(), on_earth(0), cell(2000, 0), mast(0)).clearance
+  clearance = try link(long_sea(), on_earth(0), cell(2000, 0), radio(0)).clearance
   expect clearance.least_mast_height == 31_376_550 and clearance.least_eye_height == 31_376_550
 }
 
@@ -48,7 +46,7 @@ test "an eye that's over a tenth of the radius up is refused" {
   expect view(grid, observer) fails :eye_too_high_for_planet
   expect sight(grid, observer, target) fails :eye_too_high_for_planet
   expect horizon(grid, observer, 90.0) fails :eye_too_high_for_planet
-  expect link(grid, observer, target, mast(0)) fails :eye_too_high_for_planet
+  expect link(grid, observer, target, radio(0)) fails :eye_too_high_for_planet
 }
 
 test "a target or a mast that tall is refused, whichever cell is asked about" {
@@ -56,7 +54,7 @@ test "a target or a mast that tall is refused, whichever cell is asked about" {
   target = cell(each(0, 2000, 5000), 0)
   expect view(grid, on_earth(0), target_height: height) fails :target_too_high_for_planet
   expect sight(grid, on_earth(0), target, height) fails :target_too_high_for_planet
-  expect link(grid, on_earth(0), target, mast(height)) fails :mast_too_high_for_planet
+  expect link(grid, on_earth(0), target, radio(height)) fails :mast_too_high_for_planet
 }
 
 test "a tenth of the radius isn't rounded up" {
@@ -69,7 +67,7 @@ test "if both ends are too high, the error is about the eye" {
   (grid, observer, target) = (long_sea(), on_earth(637_101), cell(each(285, 5000), 0))
   expect view(grid, observer, target_height: 637_101) fails :eye_too_high_for_planet
   expect sight(grid, observer, target, 637_101) fails :eye_too_high_for_planet
-  expect link(grid, observer, target, mast(637_101)) fails :eye_too_high_for_planet
+  expect link(grid, observer, target, radio(637_101)) fails :eye_too_high_for_planet
 }
 
 test "every other error comes before a height that's too high for the planet" {
@@ -80,10 +78,10 @@ test "every other error comes before a height that's too high for the planet" {
   expect view(grid, observer, target_height: bad) fails :target_height_out_of_range
   expect sight(grid, observer, target, bad) fails :target_height_out_of_range
   expect horizon(grid, observer, F64.infinity()) fails :bearing_not_finite
-  expect link(grid, observer, target, mast(bad)) fails :mast_height_out_of_range
-  bad_wavelength = Radio { ..mast(637_101), wavelength_millionths: -1 }
+  expect link(grid, observer, target, radio(bad)) fails :mast_height_out_of_range
+  bad_wavelength = radio(637_101, -1)
   expect link(grid, observer, target, bad_wavelength) fails :wavelength_out_of_range
-  bad_percentage = Radio { ..mast(637_101), zone_percentage: bad }
+  bad_percentage = Radio { ..radio(637_101), zone_percentage: bad }
   expect link(grid, observer, target, bad_percentage) fails :zone_percentage_out_of_range
   on_pebble = Observer { ..at_corner(2), planet_radius: 1 }
   expect view(land([[0, 0, 0]], 30), on_pebble) fails :grid_larger_than_planet
@@ -125,7 +123,7 @@ test "no answer sees more than 4.1% farther than a sphere allows, from any heigh
     () => view(sea, observer, 0, height).sights[beyond..].all(found => found is :hidden(_))
   )
   expect_unless_refused(() => sight(sea, observer, target, height) is :hidden(_))
-  expect_unless_refused(() => link(sea, observer, target, mast(height)).verdict is :blocked)
+  expect_unless_refused(() => link(sea, observer, target, radio(height)).verdict is :blocked)
   expect_unless_refused(
     () => horizon(sea, observer, 90.0) is :known(crest) and crest.distance <= to_horizon
   )

@@ -1,14 +1,7 @@
 // Looking for something that stands on the ground, with answers that were worked out by hand.
 
 import viewshed { Grid, Observer, Sight, ViewError, sight, view }
-import ./lands { at_corner, cell, cells_of, hidden, is_known_at, land }
-
-// What's seen of every cell, row by row. A view and the sight lines have to agree on it.
-fn sights_of(grid: Grid, observer: Observer, target_height: Int) -> List<Sight> {
-  alone = cells_of(grid).map(target => sight(grid, observer, target, target_height))
-  expect view(grid, observer, target_height: target_height).sights == alone
-  alone
-}
+import ./lands { at_corner, cell, cells_of, checked_view, hidden, is_known_at, land }
 
 test "a hidden cell comes into view once the target reaches its extra height" {
   grid = land([[10, 10, 15, 10, 10]], 30)
@@ -20,19 +13,20 @@ test "a hidden cell comes into view once the target reaches its extra height" {
     (8, Sight.visible, Sight.visible),
   )
 
-  expect sights_of(grid, at_corner(2), target_height) == [:visible, :visible, :visible, near, far]
+  expect checked_view(grid, at_corner(2), target_height: target_height).sights
+    == [:visible, :visible, :visible, near, far]
 }
 
 test "the target height is 0 by default" {
   grid = land([[10, 10, 15, 10, 10]], 30)
-  bare = sights_of(grid, at_corner(2), 0)
+  bare = checked_view(grid, at_corner(2), target_height: 0).sights
   expect view(grid, at_corner(2)).sights == bare
   expect cells_of(grid).map(target => sight(grid, at_corner(2), target)) == bare
 }
 
 test "targets don't hide one another, raise the eye or stand in the skyline" {
   grid = land([[0, 10, 0, 0, 0]], 30)
-  expect sights_of(grid, at_corner(2), 20)
+  expect checked_view(grid, at_corner(2), target_height: 20).sights
     == [:visible, :visible, :visible, hidden(cell(1, 0), 6), hidden(cell(1, 0), 14)]
 
   skyline = view(grid, at_corner(2), target_height: 20).skyline
@@ -42,15 +36,15 @@ test "targets don't hide one another, raise the eye or stand in the skyline" {
 
 test "a target has to be tall enough to show over a diagonal wall" {
   grid = land([[0, 1000], [1000, 0]], 30)
-  expect sights_of(grid, at_corner(2), 1997)[3] == hidden(cell(1, 0), 1)
-  expect sights_of(grid, at_corner(2), 1998)[3] == :visible
+  expect checked_view(grid, at_corner(2), target_height: 1997).sights[3] == hidden(cell(1, 0), 1)
+  expect checked_view(grid, at_corner(2), target_height: 1998).sights[3] == :visible
 }
 
 test "a ship is visible far beyond the sea's horizon" {
   sea = land([List.filled(1001, 0)], 30)
   observer = Observer { ..at_corner(20), planet_radius: 6_371_000 }
   (target_height, last_visible, last_extra_height) = each((0, 532, 16), (10, 908, 6))
-  seen = sights_of(sea, observer, target_height)
+  seen = checked_view(sea, observer, target_height: target_height).sights
   ridge = cell(532, 0)
   expect seen[..last_visible + 1].all(found => found == :visible)
   expect seen[last_visible + 1..].all(found => found is :hidden(behind) and behind.ridge == ridge)
@@ -61,21 +55,23 @@ test "a ship is visible far beyond the sea's horizon" {
 test "the tallest target behind the tallest cliff gets an exact answer" {
   var heights: List<i32?> = List.filled(25, i32.min_value())
   heights[1] = i32.max_value()
-  seen = sights_of(land([heights], 30), at_corner(0), 100_000_000_000)
+  seen = checked_view(land([heights], 30), at_corner(0), target_height: 100_000_000_000).sights
   expect seen[23] == :visible and seen[24] == hidden(cell(1, 0), 3_079_215_080)
 }
 
 test "a target that clears the known ground is unknown if its line crosses a gap" {
   grid = land([[0, 2, none, 0]])
-  expect sights_of(grid, at_corner(0), 5)[3] == hidden(cell(1, 0), 1, true)
-  expect sights_of(grid, at_corner(0), each(6, 100_000_000_000))[3] == :unknown
+  expect checked_view(grid, at_corner(0), target_height: 5).sights[3] == hidden(cell(1, 0), 1, true)
+  expect checked_view(grid, at_corner(0), target_height: each(6, 100_000_000_000)).sights[3]
+    == :unknown
 }
 
 fn short_row() -> Grid { land([[0, 5, none]], 30) }
 
 test "a target on a cell with no height, or outside the grid, is unknown" {
   grid = short_row()
-  expect sights_of(grid, at_corner(2), 100) == [:visible, :visible, :unknown]
+  expect checked_view(grid, at_corner(2), target_height: 100).sights
+    == [:visible, :visible, :unknown]
   expect sight(grid, at_corner(2), cell(3, 0), target_height: 100) == :unknown
   expect view(grid, at_corner(2), target_height: 100).at(cell(3, 0)) == :unknown
 }

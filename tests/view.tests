@@ -1,19 +1,16 @@
 import random
-import viewshed { Grid, Observer, Sight, Spacing, horizon, sight, view }
-import ./lands { at_corner, cell, cells_of, hidden, land, random_world }
+import viewshed { Grid, Observer, Sight, Spacing, horizon, view }
+import ./lands { at_corner, cell, cells_of, checked_view, hidden, land, random_world }
 
 test "a view agrees with each sight line" (seed: u32) {
   (grid, observer) = random_world(seed, 24)
-  seen = view(grid, observer, bearing_count: 0)
-  expect seen.sights == cells_of(grid).map(target => sight(grid, observer, target))
-  expect seen.sights == cells_of(grid).map(target => seen.at(target))
+  _ = checked_view(grid, observer, bearing_count: 0)
 }
 
 test "a view of targets agrees with each sight line, and keeps its skyline" (seed: u32) {
   target_height = each(1, 4, 700)
   (grid, observer) = random_world(seed, 24, target_height)
-  seen = view(grid, observer, bearing_count: 8, target_height: target_height)
-  expect seen.sights == cells_of(grid).map(target => sight(grid, observer, target, target_height))
+  seen = checked_view(grid, observer, bearing_count: 8, target_height: target_height)
   expect seen.skyline == view(grid, observer, bearing_count: 8).skyline
 }
 
@@ -32,7 +29,7 @@ test "a taller target is never hidden where a shorter one was visible" (
 
 test "a view with many wedges and long runs agrees with each sight line" {
   (grid, observer) = random_world(u32(each(0..24)), 120)
-  expect view(grid, observer).sights == cells_of(grid).map(target => sight(grid, observer, target))
+  _ = checked_view(grid, observer)
 }
 
 test "a view of a nearly level plain on Earth agrees with each sight line" (seed: u32) {
@@ -40,8 +37,7 @@ test "a view of a nearly level plain on Earth agrees with each sight line" (seed
   for _ in 0..50 * 12 { heights.push(i32(rng.below(3))) }
   grid = Grid.new(50, heights, Spacing.square([30, 300][rng.below(2)]))
   observer = Observer { ..at_corner(rng.below(4)), planet_radius: viewshed.earth_radius_meters }
-  expect view(grid, observer, bearing_count: 0).sights
-    == cells_of(grid).map(target => sight(grid, observer, target))
+  _ = checked_view(grid, observer, bearing_count: 0)
 }
 
 test "a plain with gaps has the same cells in view however it's searched" {
@@ -74,8 +70,7 @@ test "a view of a long grid agrees with each sight line" (seed: u32) {
     planet_radius: observer.planet_radius.map(radius => 20 * radius),
   }
 
-  expect view(grid, moved, bearing_count: 0).sights
-    == cells_of(grid).map(target => sight(grid, moved, target))
+  _ = checked_view(grid, moved, bearing_count: 0)
 }
 
 test "a cell outside the view is unknown" {
@@ -119,8 +114,7 @@ test "a view agrees with each sight line at the limits of every length" {
   highest = planet_radius.map(radius => radius / 10) else 100_000_000_000
   observer = Observer { ..at_corner(each(0, highest)), planet_radius }
   target_height = each(0, highest)
-  expect view(grid, observer, target_height: target_height).sights
-    == cells_of(grid).map(target => sight(grid, observer, target, target_height))
+  _ = checked_view(grid, observer, target_height: target_height)
 }
 
 // Walking every line across this sea would take far longer than a test may run.
