@@ -66,9 +66,9 @@ pub spec fn follows(ray: Ray, heading: Heading, spacing: Spacing) -> Bool {
 // there are between the viewpoint and the edge beside it.
 pub spec fn reaches_as_far(ray: Ray, heading: Heading, spacing: Spacing) -> Bool {
   every step in 0..sure_steps(spacing) {
-    every room in 0..1_000_000 {
-      if F64(step) * drift_per_step(heading, spacing) <= F64(room) {
-        step * ray.drift() <= room * ray.length()
+    every cells_beside in 0..1_000_000 {
+      if F64(step) * drift_per_step(heading, spacing) <= F64(cells_beside) {
+        step * ray.drift() <= cells_beside * ray.length()
       }
     }
   }

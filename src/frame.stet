@@ -16,15 +16,15 @@ pub fn Frame.cell(self, scene: Scene, step: Step, side: Step) -> Cell {
 }
 
 // How many cells there are between the viewpoint and the grid's edges.
-pub data Room { ahead: Step, beside: Step }
+pub data Extent { ahead: Step, beside: Step }
 
-pub fn Frame.room(self, scene: Scene) -> Room {
+pub fn Frame.extent(self, scene: Scene) -> Extent {
   Cell { column, row } = scene.observer.viewpoint
   columns = if @is_west { column } else { scene.grid.columns - 1 - column }
   rows = if @is_north { row } else { scene.grid.rows - 1 - row }
   if @is_turned {
-    Room { ahead: rows, beside: columns }
+    Extent { ahead: rows, beside: columns }
   } else {
-    Room { ahead: columns, beside: rows }
+    Extent { ahead: columns, beside: rows }
   }
 }

@@ -5,7 +5,7 @@
 
 part proofs/ray
 
-import ./frame { Frame, Room, Step }
+import ./frame { Extent, Frame, Step }
 import ./geometry {
   cells_away, center_is_alone, crosses_at, ends_are_in_strip, ground, is_between, is_end,
   is_in_a_strip, is_in_strip, is_named, is_over_grid, level_toward, lies_on_its_join, meets_gap,
@@ -251,7 +251,7 @@ fn Ray.is_inside(self, scene: Scene, axis: Axis, step: AxisStep) -> Bool {
   claim result == is_over_grid(scene, self, axis, step)
 
   proof grid_in_frame(scene, self, axis, step)
-  Room { ahead, beside } = @frame().room(scene)
+  Extent { ahead, beside } = @frame().extent(scene)
   step * @length() <= ahead * @span(axis) and step * @drift() <= beside * @span(axis)
 }
 

@@ -112,7 +112,7 @@ fn survey(scene: Scene, sector: Sector) -> Wedge {
   claim result.bounds(scene, sector)
 
   var runs = List<Run>(), peaks = List<Step>(), peak = 1, peak_ceiling = lowest_level
-  for step in 1..sector.frame.room(scene).ahead {
+  for step in 1..sector.frame.extent(scene).ahead {
     invariant runs.size == step - 1 and peaks.size == step - 1 and 1 <= peak <= step
     invariant every at, run in runs { run.bounds(scene, sector, at + 1) }
 
@@ -173,7 +173,7 @@ fn survey_edge(scene: Scene, sector: Sector, strip: Step, step: Step) -> Run {
 fn Sector.first_side(self, step: Step) -> Int { step * @index / @border_length(@index) }
 
 fn Sector.last_side(self, scene: Scene, step: Step) -> Step {
-  min(@frame.room(scene).beside, (step * (@index + 1)).ceil_div(@border_length(@index + 1)))
+  min(@frame.extent(scene).beside, (step * (@index + 1)).ceil_div(@border_length(@index + 1)))
 }
 
 // How far ahead the border before the sector at `index` goes, as it drifts `index` cells aside.

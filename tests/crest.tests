@@ -1,11 +1,11 @@
-// Compares ridges and crests with a slow model, which cuts every link between neighboring cells
+// Compares ridges and crests with a slow model, which cuts every join between neighboring cells
 // with the line. It ranks those cuts in whole numbers, so it has one answer even in a tie.
 
 import viewshed { Cell, Grid, Observer, Spacing, horizon, view }
 import ./lands { cell, cells_of, later_neighbors, random_world }
 import ./model { altitude }
 
-// A place on a link. Each end counts in proportion to its weight.
+// A place on a join. Each end counts in proportion to its weight.
 data Cut { ends: List<(Cell, Int)> }
 
 fn Cut.weight(self) -> Int { @ends.sum(((_, weight)) => weight) }

@@ -68,7 +68,7 @@ test "each fault of the observer is reported in turn, before a bad bearing" {
   expect horizon(grid, observer, bearing) fails error and error == expected
 }
 
-// A model in floats, which intersects the bearing with each link between neighboring cells. It
+// A model in floats, which intersects the bearing with each join between neighboring cells. It
 // returns the elevation of each place where they meet, or none where a height is missing.
 fn elevations(grid: Grid, observer: Observer, bearing_degrees: F64) -> List<F64?> {
   angle = bearing_degrees.to_radians()

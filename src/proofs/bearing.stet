@@ -29,23 +29,23 @@ proof fn slack_costs_no_step(ray: Ray, heading: Heading, spacing: Spacing) {
   claim reaches_as_far(ray, heading, spacing)
 
   prove every step in 0..sure_steps(spacing) {
-    every room in 0..1_000_000 {
-      if F64(step) * share <= F64(room) { step * ray.drift() <= room * 1_000_000 }
+    every cells_beside in 0..1_000_000 {
+      if F64(step) * share <= F64(cells_beside) { step * ray.drift() <= cells_beside * 1_000_000 }
     }
   } by {
-    step_is_reached(step, room, ray.drift(), share, slack_for(spacing) + 3.0 * float_error)
+    step_is_reached(step, cells_beside, ray.drift(), share, slack_for(spacing) + 3.0 * float_error)
   }
 }
 
 // The ray's drift is at most `excess` more than the bearing's. So where the bearing is over the
 // grid, `step * drift` is at most `step * excess` above its limit. Both are whole numbers, so if
 // that's less than 1, it isn't above the limit at all.
-proof fn step_is_reached(step: Int, room: Int, drift: Int, share: F64, excess: F64) {
-  require 0 <= step <= 1_000_000, 0 <= room <= 1_000_000, 0 <= drift <= 1_000_000
+proof fn step_is_reached(step: Int, cells_beside: Int, drift: Int, share: F64, excess: F64) {
+  require 0 <= step <= 1_000_000, 0 <= cells_beside <= 1_000_000, 0 <= drift <= 1_000_000
   require 0.0 <= share <= 1.001,
     0.0 <= excess <= 2.0 * thin_cell_slack,
     F64(step) * excess <= max_total_excess
   require F64(drift) <= 1e6 * share + excess
 
-  claim if F64(step) * share <= F64(room) { step * drift <= room * 1_000_000 }
+  claim if F64(step) * share <= F64(cells_beside) { step * drift <= cells_beside * 1_000_000 }
 }

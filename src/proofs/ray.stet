@@ -136,7 +136,7 @@ proof fn is_listed_or_at_entry(ray: Ray, strip: Int, side: Int, entry: Int, axis
   claim is_listed(ray, strip, side, entry, axis, step)
     or (entry == 0 and step * ray.length() == strip * steps(ray, axis))
 
-  // The strip leaves each axis room for only a few steps.
+  // Each axis has only a few steps in the strip.
   (length, drift) = (ray.length(), ray.drift())
   prove match axis {
     :ahead => step == strip
@@ -203,12 +203,12 @@ proof fn center_is_covered_once(
 proof fn grid_in_frame(scene: Scene, ray: Ray, axis: Axis, step: Int) {
   require step >= 0
 
-  spec room = ray.frame().room(scene)
+  spec extent = ray.frame().extent(scene)
   spec count = steps(ray, axis)
 
   claim is_over_grid(scene, ray, axis, step)
-      == (step * ray.length() <= room.ahead * count
-        and step * ray.drift() <= room.beside * count) by {
+      == (step * ray.length() <= extent.ahead * count
+        and step * ray.drift() <= extent.beside * count) by {
     cases ray.frame().is_turned
     cases ray.east < 0
     cases ray.south < 0
@@ -256,7 +256,7 @@ proof fn ground_is_over_grid(scene: Scene, ray: Ray, axis: Axis, step: Int) {
   if ground(scene, ray, axis, step) is not none {
     grid_in_frame(scene, ray, axis, step)
     lies_on_its_join(ray, axis, step)
-    Room { ahead, beside } = ray.frame().room(scene)
+    Extent { ahead, beside } = ray.frame().extent(scene)
     count = steps(ray, axis)
     (side, weight) = (side_crossed(ray, axis, step) / count, side_crossed(ray, axis, step) % count)
     (before, after) = (place_in_line(axis, step, side), place_in_line(axis, step, side + 1))

@@ -26,12 +26,12 @@ spec fn Run.bounds_strip(self, scene: Scene, sector: Sector, strip: Step) -> Boo
 }
 
 spec fn Run.bounds(self, scene: Scene, sector: Sector, end: Int) -> Bool {
-  1 <= @start <= end < sector.frame.room(scene).ahead
+  1 <= @start <= end < sector.frame.extent(scene).ahead
     and every strip in @start..=end { @bounds_strip(scene, sector, strip) }
 }
 
 spec fn Wedge.bounds(self, scene: Scene, sector: Sector) -> Bool {
-  @runs.size >= sector.frame.room(scene).ahead - 1
+  @runs.size >= sector.frame.extent(scene).ahead - 1
     and @peaks.size == @runs.size
     and (every at, run in @runs { run.bounds(scene, sector, at + 1) })
     and every at, peak in @peaks { 1 <= peak <= at + 1 }
@@ -39,7 +39,7 @@ spec fn Wedge.bounds(self, scene: Scene, sector: Sector) -> Bool {
 
 proof fn ray_touches_only_its_sector(scene: Scene, sector: Sector, ray: Ray, step: Step) {
   require sector.has(ray), 1 <= step <= ray.length()
-  require ray.drift() <= sector.frame.room(scene).beside
+  require ray.drift() <= sector.frame.extent(scene).beside
 
   claim sector.first_side(step) * ray.length() <= step * ray.drift()
   claim step * ray.drift() <= sector.last_side(scene, step) * ray.length()
