@@ -23,7 +23,7 @@
    ground is visible, hidden or unknown. A hidden target's least mast is then its extra height.
 
 ## Other rules
-- The viewpoint's own cell is visible. A viewpoint that's outside the grid or has no height is refused.
+- The viewpoint's own cell is visible.
 - A line through a cell's exact center depends on that cell alone. Anywhere else on a join that has a
   missing end, it crosses missing data. So the ground beside a missing cell isn't known, however high
   the known cell is.
