@@ -96,6 +96,8 @@ pub fn judge(scene: Scene, ray: Ray, profile: Profile, target_height: TargetHeig
     shortfall = crossing.rise - top_level * crossing.step
     if shortfall > 0 {
       gain_per_unit = i128(scene.levels_per_unit) * crossing.step
+
+      // The ground is never far above the eye, so the extra height fits in an Int.
       proof ground_is_within_levels(scene, ray, crossing.axis, crossing.step, crossing.rise)
       proof mul_monotonic(steps(ray, crossing.axis), 1 << 21, unit(scene))
       prove crossing.rise <= (1 << 53) * unit(scene)

@@ -38,7 +38,6 @@ proof fn line_sinks_less(
 
   everything_sinks_alike(low, high, ray, axis, step)
   lift = (high.observer.eye_height - low.observer.eye_height) * unit(low)
-  prove lift >= 0
   prove lift * step <= lift * steps(ray, axis)
 }
 

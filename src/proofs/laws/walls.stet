@@ -24,6 +24,8 @@ proof fn clear_line_clears_join(
     turn_in_frame(scene, ray, target, right)
     turn_in_frame(scene, ray, left, target)
     turn_in_frame(scene, ray, left, right)
+
+    // So weighted, the two cells balance on the ray, which makes that place a crossing.
     crosses_balance(ray, a, b, handedness(ray))
     join_is_ground(scene, ray, a, b, left_weight, right_weight, step)
     prove level_toward(scene, ray, a.0, a.1) == level_of(scene, left)

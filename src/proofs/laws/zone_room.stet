@@ -25,7 +25,6 @@ proof fn room_is_kept(
   } by {
     everything_sinks_alike(scene, moved, ray, axis, step)
     prove room_at(scene, ray, axis, step, eye, mast) == room_at(moved, ray, axis, step, eye, mast)
-    prove zone_power(scene, ray, radio, axis, step) == zone_power(moved, ray, other, axis, step)
   }
 }
 
